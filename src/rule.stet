@@ -21,6 +21,8 @@ pub data Rule {
   labels: List<Text> = [],
   folder: Text? = none,
   stops: Bool = false,
+  // The comments and blank lines above the rule in its file, which move with it.
+  comments: List<Text> = [],
 }
 
 pub data BadRule { reason: Text }

@@ -1,0 +1,90 @@
+// The file of rules: one rule on each line, indented under the rule whose test it shares.
+import ./outline { Outline }
+import ./rule
+
+const byte_order_mark = "\u{feff}"
+
+// All that a file holds besides its rules, so that saving a new order can keep it.
+pub data Layout {
+  has_byte_order_mark: Bool = false,
+  line_ending: Text = "\n",
+  indent: Text = "  ",
+  // The comments at the top that a blank line sets apart from the first rule.
+  heading: List<Text> = [],
+  // The comments after the last rule.
+  ending: List<Text> = [],
+}
+
+pub data BadLine { number: Int, reason: Text }
+
+pub fn parse(text: Str) -> (Outline, Layout) {
+  var rules = Outline.new(), names = Set<Text>(), comments = List<Text>(), indents = List<Text>()
+  var layout = Layout {
+    has_byte_order_mark: text.starts_with(byte_order_mark),
+    line_ending: if text.contains("\r\n") { "\r\n" } else { "\n" },
+  }
+
+  for index, line in text.trim_prefix(byte_order_mark).lines() {
+    number = index + 1
+    content = line.trim_start()
+    if content.is_empty() or content.starts_with("#") {
+      comments.push(if rules.entries.is_empty() { line } else { content })
+      continue
+    }
+
+    indent = line.trim_suffix(content)
+    depth = enter_level(edit indents, indent)
+      else fail BadLine { number, reason: "the indentation doesn't line up with a rule above" }
+    if depth == 1 { layout.indent = indent }
+
+    var parsed = rule.parse(content) catch e { fail BadLine { number, reason: e.reason } }
+    if not names.add(rule.match_key(parsed.name)) {
+      fail BadLine { number, reason: "another rule is already named {parsed.name}" }
+    }
+
+    if rules.entries.is_empty() { layout.heading = take_heading(edit comments) }
+    parsed.comments = replace(edit comments, [])
+    rules.add(parsed, depth)
+  }
+
+  layout.ending = comments
+  (rules, layout)
+}
+
+// `indents` holds the indentation of the previous rule and of those that it's nested under. Returns
+// the depth of a rule that has `indent`, or none if that fits no level.
+fn enter_level(edit indents: List<Text>, indent: Str) -> Size? {
+  if indents.find_where(open => open == indent) is some(depth) {
+    indents.truncate(depth + 1)
+    return depth
+  }
+
+  is_deeper = if indents.last() is some(above) { indent.starts_with(above) } else { indent == "" }
+  if not is_deeper { return none }
+  indents.push(indent)
+  indents.size - 1
+}
+
+// Removes and returns the lines up to the last blank one.
+fn take_heading(edit comments: List<Text>) -> List<Text> {
+  last_blank = comments.find_last_where(line => line.is_blank()) else return []
+  about_first_rule = comments.split_off(last_blank + 1)
+  replace(edit comments, about_first_rule)
+}
+
+pub fn write(rules: Outline, layout: Layout) -> Text {
+  var lines = copy layout.heading
+  for entry in rules.entries {
+    indent = layout.indent.repeat(entry.depth)
+    for comment in entry.rule.comments {
+      lines.push(if comment.is_empty() { "" } else { indent + comment })
+    }
+
+    lines.push("{indent}{entry.rule.name}: {entry.rule.wording}")
+  }
+
+  lines.extend(layout.ending)
+  var text: Text = if layout.has_byte_order_mark { byte_order_mark } else { "" }
+  for line in lines { text.add(line + layout.line_ending) }
+  text
+}

@@ -1,0 +1,55 @@
+const commented = """
+  # My rules
+
+  # About Acme
+  Acme: if sender contains acme
+      # About bills
+      Bills: if subject contains "bill #"  then file Bills
+          Late: if subject contains late then label late
+
+      News: file News
+  Rest: stop
+  # The end
+
+  """
+
+fn depths(text: Str) -> List<Size> { parse(text).0.entries.map(entry => entry.depth) }
+
+fn rewritten(text: Str) -> Text {
+  (rules, layout) = parse(text)
+  write(rules, layout)
+}
+
+test "indentation nests the rules" {
+  expect depths(commented) == [0, 1, 2, 1, 0]
+  expect depths("A: stop\n\tB: stop\nC: stop\n D: stop") == [0, 1, 0, 1]
+  expect depths("") == []
+}
+
+test "a comment belongs to the rule below it, unless it heads the file" {
+  (rules, layout) = parse(commented)
+  expect layout.heading == ["# My rules", ""] and layout.ending == ["# The end"]
+  expect rules.entries[0].rule.comments == ["# About Acme"]
+  expect rules.entries[1].rule.comments == ["# About bills"]
+}
+
+test "a file is written back as it was" {
+  text = each("", byte_order_mark) + commented.replace("\n", each("\n", "\r\n"))
+  expect rewritten(text) == text
+}
+
+test "a mistake is reported with its line" {
+  expect parse("# hello\n\nA stop") fails BadLine {
+    number: 3,
+    reason: "expected a name and a colon",
+  }
+
+  expect parse("A: stop\na: stop") fails BadLine {
+    number: 2,
+    reason: "another rule is already named a",
+  }
+
+  expect parse("  A: stop") fails BadLine { number: 1, .. }
+  expect parse("A: stop\n    B: stop\n  C: stop") fails BadLine { number: 3, .. }
+  expect parse("A: stop\n  B: stop\n\tC: stop") fails BadLine { number: 3, .. }
+}
