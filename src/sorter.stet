@@ -1,0 +1,136 @@
+// The order of the rules, with each sample's route through it. Every change of order goes through
+// this module, which holds back one that would refile a pinned message.
+import ./message { Message }
+import ./outline { Direction, Moved, Outline, rules_in }
+import ./route { Route }
+
+// An order, and what it does with the samples.
+pub type Replay {
+  pub readonly outline: Outline,
+  pub readonly messages: List<Frozen<Message>>,
+  pub readonly routes: List<Route>,
+}
+  claim @routes.size == @messages.size
+  claim every index in 0..@messages.size {
+    @routes[index] == route.replay(@outline.entries, @messages[index].value)
+  }
+
+pub fn Replay.new(take outline: Outline, take messages: List<Frozen<Message>>) -> Replay {
+  claim result.outline == outline and result.messages == messages
+
+  routes = messages.map(sample => route.replay(outline.entries, sample.value))
+  Replay { outline, messages, routes }
+}
+
+// An order that may be adopted. `at` is where the moved rule is in it.
+pub data Proposal { replay: Frozen<Replay>, at: Size }
+
+// `moved` holds the rule's new position.
+pub type Outcome = moved(Size) | needs_confirmation | nowhere_to_go
+
+pub type Sorter {
+  pub readonly current: Frozen<Replay>,
+  // What `current` was before the last move.
+  pub readonly previous: Frozen<Replay>,
+  // Positions in the list of messages.
+  pub readonly pins: Set<Size> = Set(),
+  // The move that's waiting to be confirmed.
+  pub readonly pending: Proposal? = none,
+}
+  claim is_reordering(@previous.value, @current.value)
+  claim if @pending is some(proposal) { is_reordering(proposal.replay.value, @current.value) }
+  // Whatever is done, the rules and the samples stay the same.
+  claim every method { is_reordering(@current.value, (old self).current.value) }
+  // Nothing but a confirmation changes the folder of a pinned message.
+  claim every method except [confirm] {
+    every index in 0..@current.routes.size {
+      if (old self).pins.has(index) {
+        @current.routes[index].folder == (old self).current.routes[index].folder
+      }
+    }
+  }
+  claim every method except [toggle_pin] { @pins == (old self).pins }
+
+spec fn is_reordering(a: Replay, b: Replay) -> Bool {
+  a.messages == b.messages
+    and is_permutation(rules_in(a.outline.entries), rules_in(b.outline.entries))
+}
+
+pub fn Sorter.new(take rules: Outline, take messages: List<Message>) -> Sorter {
+  current = Frozen.of(Replay.new(rules, messages.map(sample => Frozen.of(sample))))
+  Sorter { current, previous: current }
+}
+
+pub fn Sorter.toggle_pin(edit self, index: Size) {
+  if @pins.has(index) { _ = @pins.swap_remove(index) } else { _ = @pins.add(index) }
+}
+
+pub fn Sorter.move(edit self, at: Size, direction: Direction) -> Outcome {
+  require at < @current.outline.entries.size
+
+  claim if result is :moved(_) {
+    (old self).current.outline.moved(at, direction) is some(moved)
+      and @current.outline == moved.outline
+  } else {
+    @current == (old self).current
+  }
+
+  // The user is only asked when a pinned message would change folder.
+  claim if result is :needs_confirmation { not @pins_at_stake().is_empty() }
+
+  moved = @current.outline.moved(at, direction) else return :nowhere_to_go
+  replay = Frozen.of(Replay.new(moved.outline, @current.messages))
+  @pending = Proposal { replay, at: moved.at }
+  if not @pins_at_stake().is_empty() { return :needs_confirmation }
+  @confirm()
+}
+
+// The pinned messages whose folders the pending move would change.
+pub fn Sorter.pins_at_stake(self) -> List<Size> {
+  claim every index: Size {
+    result.has(index)
+      == (@pending is some(proposal)
+        and index < @current.routes.size
+        and @pins.has(index)
+        and proposal.replay.routes[index].folder != @current.routes[index].folder)
+  }
+
+  proposal = @pending else return []
+  refiled(@current.value, proposal.replay.value).filter(index => @pins.has(index))
+}
+
+// Makes the pending move.
+pub fn Sorter.confirm(edit self) -> Outcome {
+  claim @pending is none
+  claim match (old self).pending {
+    some(proposal) => @current == proposal.replay and result == :moved(proposal.at)
+    none => @current == (old self).current
+  }
+
+  proposal = @pending.take() else return :nowhere_to_go
+  @previous = replace(edit @current, proposal.replay)
+  :moved(proposal.at)
+}
+
+pub fn Sorter.cancel(edit self) {
+  claim @pending is none and @current == (old self).current
+
+  @pending = none
+}
+
+// The messages that two orders file differently.
+pub fn refiled(before: Replay, after: Replay) -> List<Size> {
+  require before.routes.size == after.routes.size
+
+  claim every index: Size {
+    result.has(index)
+      == (index < before.routes.size and before.routes[index].folder != after.routes[index].folder)
+  }
+
+  var indexes = List<Size>()
+  for index, was in before.routes {
+    if was.folder != after.routes[index].folder { indexes.push(index) }
+  }
+
+  indexes
+}
