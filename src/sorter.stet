@@ -2,6 +2,7 @@
 // this module, which holds back one that would refile a pinned message.
 import ./message { Message }
 import ./outline { Direction, Moved, Outline, rules_in }
+import ./report { Tally }
 import ./route { Route }
 
 // An order, and what it does with the samples.
@@ -9,17 +10,25 @@ pub type Replay {
   pub readonly outline: Outline,
   pub readonly messages: List<Frozen<Message>>,
   pub readonly routes: List<Route>,
+  // One for each rule.
+  pub readonly tallies: List<Tally>,
 }
   claim @routes.size == @messages.size
   claim every index in 0..@messages.size {
     @routes[index] == route.replay(@outline.entries, @messages[index].value)
+  }
+  claim @tallies.size == @outline.entries.size
+  claim every turn in 0..@tallies.size {
+    @tallies[turn] == report.tally(@outline.entries, @routes, turn)
   }
 
 pub fn Replay.new(take outline: Outline, take messages: List<Frozen<Message>>) -> Replay {
   claim result.outline == outline and result.messages == messages
 
   routes = messages.map(sample => route.replay(outline.entries, sample.value))
-  Replay { outline, messages, routes }
+  tallies =
+    List.filled_by(outline.entries.size, turn => report.tally(outline.entries, routes, turn))
+  Replay { outline, messages, routes, tallies }
 }
 
 // An order that may be adopted. `at` is where the moved rule is in it.
