@@ -1,5 +1,6 @@
 // The order of the rules, with each sample's route through it. Every change of order goes through
 // this module, which holds back one that would refile a pinned message.
+import ./late_labels { LateLabel }
 import ./message { Message }
 import ./outline { Direction, Moved, Outline, rules_in }
 import ./report { Tally }
@@ -10,8 +11,9 @@ pub type Replay {
   pub readonly outline: Outline,
   pub readonly messages: List<Frozen<Message>>,
   pub readonly routes: List<Route>,
-  // One for each rule.
+  // These have an item for each rule.
   pub readonly tallies: List<Tally>,
+  pub readonly late: List<Map<LateLabel, Int>>,
 }
   claim @routes.size == @messages.size
   claim every index in 0..@messages.size {
@@ -28,7 +30,9 @@ pub fn Replay.new(take outline: Outline, take messages: List<Frozen<Message>>) -
   routes = messages.map(sample => route.replay(outline.entries, sample.value))
   tallies =
     List.filled_by(outline.entries.size, turn => report.tally(outline.entries, routes, turn))
-  Replay { outline, messages, routes, tallies }
+  late =
+    List.filled_by(outline.entries.size, turn => late_labels.count(outline, messages, routes, turn))
+  Replay { outline, messages, routes, tallies, late }
 }
 
 // An order that may be adopted. `at` is where the moved rule is in it.
