@@ -1,5 +1,6 @@
 // The state of the interface, and what the user can do to it.
-import ./sorter { Sorter }
+import ./outline { Direction }
+import ./sorter { Outcome, Sorter }
 
 pub type Pane = rules | messages
 
@@ -8,4 +9,63 @@ pub data App {
   pane: Pane = :rules,
   selected_rule: Size = 0,
   selected_message: Size = 0,
+  // What came of the last command.
+  notice: Text = "",
+}
+
+table dead_end(direction: Direction) -> Str {
+  :up      => "It's already first at its level."
+  :down    => "It's already last at its level."
+  :inward  => "There's no rule above it at its level to nest it under."
+  :outward => "It isn't nested."
+}
+
+pub fn App.move_rule(edit self, direction: Direction) {
+  outcome = @desk.move(@selected_rule, direction)
+  @follow(outcome, "Moved", dead_end(direction))
+}
+
+pub fn App.confirm_move(edit self) {
+  outcome = @desk.confirm()
+  @follow(outcome, "Moved", "No move is waiting.")
+}
+
+pub fn App.cancel_move(edit self) {
+  @desk.cancel()
+  @notice = "The order is unchanged."
+}
+
+// Keeps the selection on the rule that moved, and says what the move did.
+fn App.follow(edit self, outcome: Outcome, verb: Str, refusal: Str) {
+  match outcome {
+    :nowhere_to_go => @notice = refusal
+    :needs_confirmation => @notice.clear()
+    :moved(at) => {
+      @selected_rule = at
+      name = @desk.current.outline.entries[at].rule.name
+      count = @refiled().size
+      effect = if count == 0 { "No message" } else { count.with_noun("message", "messages") }
+      @notice = "{verb} {name}. {effect} changed folder."
+    }
+  }
+}
+
+fn App.refiled(self) -> List<Size> { sorter.refiled(@desk.previous.value, @desk.current.value) }
+
+// Selects the next message whose folder the last move changed, going around at the end.
+pub fn App.select_next_refiled(edit self) {
+  refiled = @refiled()
+  match refiled.first_where(index => index > @selected_message) else refiled.first() {
+    some(index) => @selected_message = index
+    none => @notice = "No message has just changed folder."
+  }
+}
+
+pub fn App.toggle_pin(edit self) {
+  @desk.toggle_pin(@selected_message)
+  @notice = if @desk.pins.has(@selected_message) {
+    "Pinned. You'll be asked before it leaves {@desk.current.routes[@selected_message].folder}."
+  } else {
+    "Unpinned."
+  }
 }

@@ -3,6 +3,8 @@ import extra/term_ui as ui
 import extra/tui { Style }
 import ./app { App }
 import ./explain
+import ./outline { Direction }
+import ./sorter { Proposal }
 
 const rule_columns = [
   ui.TableColumn { title: "Rule" },
@@ -12,12 +14,22 @@ const rule_columns = [
 ]
 
 const message_columns = [
+  ui.TableColumn { title: "Pin", width: :fixed(3), align: :center },
   ui.TableColumn { title: "Subject" },
   ui.TableColumn { title: "Route" },
   ui.TableColumn { title: "Folder" },
 ]
 
 const warning = Style { color: :red }
+const changed = Style { color: :yellow, bold: true }
+const muted = Style { dim: true }
+
+table MoveKey | direction: Direction | letter: Char | arrow: tui.Key {
+  up          | :up                  | 'K'          | :up
+  down        | :down                | 'J'          | :down
+  left        | :outward             | 'H'          | :left
+  right       | :inward              | 'L'          | :right
+}
 
 // This runs again after every key, so change the state only inside a handler.
 pub fn show(edit state: App) {
@@ -25,7 +37,48 @@ pub fn show(edit state: App) {
   message_list(edit state)
   if ui.has_focus("rules") { state.pane = :rules }
   if ui.has_focus("messages") { state.pane = :messages }
+  ui.label(state.notice, style: Style { bold: true })
+  ui.label("K/J move  H/L nest  Tab switch  p pin  q quit", style: muted)
+  handle_keys(edit state)
+  if state.desk.pending is some(proposal) { confirmation(edit state, proposal) }
+}
+
+// These work in either pane, so that one message can be watched while a rule moves.
+fn handle_keys(edit state: App) {
+  for key in MoveKey.all {
+    if ui.is_pressed(:char(key.letter)) or ui.is_pressed(key.arrow, mods: :shift) {
+      state.move_rule(key.direction)
+    }
+  }
+
+  if ui.is_pressed(:char('n')) {
+    state.select_next_refiled()
+    ui.focus("messages")
+  }
+
+  if ui.is_pressed(:char('p')) { state.toggle_pin() }
   if ui.is_pressed(:char('q')) { ui.quit() }
+}
+
+// Only y confirms, so that a held key or a stray Enter can't.
+fn confirmation(edit state: App, proposal: Proposal) {
+  at_stake = state.desk.pins_at_stake()
+  pinned = at_stake.size.with_noun("pinned message", "pinned messages")
+  ui.dialog("confirm", "Refile {pinned}?", width: :percent(80), gap: 1, () => {
+    ui.text("Moving {proposal.replay.outline.entries[proposal.at].rule.name} would change:")
+    ui.scroll_list("at stake", at_stake.size, height: :at_most(8), row => {
+      index = at_stake[row]
+      was = state.desk.current.routes[index].folder
+      ui.row(gap: 2, () => {
+        ui.label(explain.title(proposal.replay.messages[index].value), width: :fill)
+        ui.label("{was} → {proposal.replay.routes[index].folder}", style: changed)
+      })
+    })
+
+    ui.label("y move it  n keep the order", style: muted)
+    if ui.is_pressed(:char('y')) { state.confirm_move() }
+    if ui.is_pressed(:char('n')) or ui.is_pressed(:escape) { state.cancel_move() }
+  })
 }
 
 fn rule_list(edit state: App) {
@@ -73,9 +126,25 @@ fn message_list(edit state: App) {
 
 fn message_cell(state: App, index: Size, column: Size) {
   replay = state.desk.current.value
+  before = state.desk.previous.value
   match column {
-    0 => ui.label(explain.title(replay.messages[index].value))
-    1 => ui.label(explain.short_route(replay, index))
-    else => ui.label(replay.routes[index].folder)
+    0 => ui.label(if state.desk.pins.has(index) { "●" } else { "" }, align: :center)
+    1 => ui.label(explain.title(replay.messages[index].value))
+    2 => {
+      path = explain.short_route(replay, index)
+      ui.label(
+        path,
+        style: if path == explain.short_route(before, index) { Style {} } else { changed },
+      )
+    }
+    else => {
+      folder = replay.routes[index].folder
+      was = before.routes[index].folder
+      if folder == was {
+        ui.label(folder)
+      } else {
+        ui.label("{folder} (was {was})", style: changed)
+      }
+    }
   }
 }

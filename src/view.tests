@@ -10,6 +10,10 @@ const rules = """
   Tag: if subject contains invoice then label money
   """
 
+const down = "\x1b[B"
+const end = "\x1b[F"
+const escape = "\x1b"
+
 type Screen { state: App, session: ui.Session }
 
 fn Screen.new(size: (Int, Int) = (100, 30)) -> Screen {
@@ -47,4 +51,49 @@ test "each message shows its route and its folder" {
   expect shown.contains("Hello (no rule) Inbox")
   expect shown.contains("Monthly invoice News News")
   expect shown.contains("Last invoice Acme › Tag Inbox")
+}
+
+fn Screen.order(self) -> Text {
+  @state.desk.current.outline.entries
+    .map(entry => ".".repeat(entry.depth) + entry.rule.name)
+    .join(" ")
+}
+
+test "a move shows each message's new route" {
+  shown = screen_after(end + each("K", "\x1b[1;2A"))
+  expect shown.contains("Last invoice Tag › Acme › Bills Bills (was Inbox)")
+  expect shown.contains("Moved Tag. 1 message changed folder.")
+}
+
+test "the selection follows the rule that moves, even from the other pane" {
+  var screen = Screen.new()
+  _ = screen.press("\tJJ")
+  expect screen.order() == "Acme .Bills Tag News"
+  _ = screen.press("L")
+  expect screen.order() == "Acme .Bills Tag .News"
+  expect screen.press("K").contains("It's already first at its level.")
+  _ = screen.press("HK")
+  expect screen.order() == "Acme .Bills News Tag"
+}
+
+test "n goes to the message that changed folder" {
+  var screen = Screen.new()
+  _ = screen.press(end + "Kn")
+  expect screen.state.selected_message == 2 and screen.state.pane is :messages
+}
+
+test "a move that refiles a pinned message asks first, and only y makes it" {
+  var screen = Screen.new()
+  shown = screen.press("{end}\t{end}pK")
+  expect shown.contains("Refile 1 pinned message?") and shown.contains("Last invoice Inbox → Bills")
+  expect screen.press("KK\r pq").contains("Refile") and screen.order() == "News Acme .Bills Tag"
+  expect not screen.session.has_quit()
+  expect screen.press("y").contains("● Last invoice Tag › Acme › Bills Bills (was Inbox)")
+  expect screen.order() == "News Tag Acme .Bills"
+}
+
+test "a move can be declined" {
+  var screen = Screen.new()
+  shown = screen.press("{end}\t{end}pK" + each("n", escape))
+  expect not shown.contains("Refile") and screen.order() == "News Acme .Bills Tag"
 }
