@@ -2,6 +2,7 @@
 //
 // Replays sample messages through an outline of mail filing rules, while the user reorders them.
 import cli
+import file_changes { Snapshot }
 import io
 import screen_io { ScreenIo }
 import system
@@ -30,15 +31,41 @@ const time_to_stop = 5s
 
 type Failure { message: LogLine }
 
-fn load_rules(path: Path) -> (Outline, Layout) {
-  text = io.read_text(path) catch e { fail Failure { message: "can't read the rules: {e}" } }
+// The rules as they were read. `snapshot` shows whether anything else has changed the file since.
+type Loaded { rules: Outline, layout: Layout, snapshot: Snapshot }
+
+fn load_rules(path: Path) -> Loaded {
+  bytes = io.read(path) catch e { fail Failure { message: "can't read the rules: {e}" } }
+  text = bytes.utf8() else fail Failure { message: "{path.display()} isn't UTF-8" }
   (rules, layout) = rules_file.parse(text) catch e {
     reason = system.unquoted_line(e.reason)
     fail Failure { message: "{path.display()}, line {e.number}: {reason}" }
   }
 
   if rules.entries.is_empty() { fail Failure { message: "{path.display()} has no rules" } }
-  (rules, layout)
+  Loaded { rules, layout, snapshot: Snapshot { bytes } }
+}
+
+// Only a quit saves, since an interrupted user may be halfway through an experiment. A new order
+// that isn't saved is printed, so that the work isn't lost.
+fn keep_order(path: Path, loaded: Loaded, rules: Outline, ending: ui.Ending) {
+  if rules == loaded.rules { return }
+  text = rules_file.write(rules, loaded.layout)
+  if ending is :interrupted {
+    print_rules(text)
+    return Log.line("mailsort: the new order wasn't saved, so it's printed above")
+  }
+
+  loaded.snapshot.replace_if_unchanged(path, text) catch e {
+    print_rules(text)
+    fail Failure { message: "can't save the new order, so it's printed above: {e}" }
+  }
+
+  Log.line("mailsort: saved the new order in {path.display()}")
+}
+
+fn print_rules(text: Str) {
+  for line in text.lines() { Console.print(line) }
 }
 
 fn load_messages(sources: [cli.File]) -> List<Message> {
@@ -90,9 +117,11 @@ fn run_on_screen(edit state: App) -> ui.Ending {
 }
 
 fn run(options: Options) -> ui.Ending {
-  (rules, _) = load_rules(options.rules.path())
-  var state = App { desk: Sorter.new(rules, load_messages(options.messages)) }
-  run_on_screen(edit state)
+  loaded = load_rules(options.rules.path())
+  var state = App { desk: Sorter.new(loaded.rules, load_messages(options.messages)) }
+  ending = run_on_screen(edit state)
+  keep_order(options.rules.path(), loaded, state.desk.current.outline, ending)
+  ending
 }
 
 fn main() -> u8 {

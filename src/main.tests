@@ -1,4 +1,5 @@
 // These tests run the real main on a fake terminal. Time is simulated, so waiting takes no time.
+import sim
 import sockets { FakeSignals }
 import system { FakeDisk, FakeEnv, FakeLog, FakeStdin, FakeStdout }
 import unix { FakeTerminal }
@@ -30,17 +31,71 @@ test "q quits, and the terminal is put back" {
   expect Stdout.out.contains("Monthly invoice")
 }
 
-test "Ctrl-C isn't a success" {
+test "q saves the final order" {
   run_as_written()
-  Stdin.after(1s, "\x03")
-  expect main() == 130
+  Stdin.after(1s, "Jq")
+  expect main() == 0 and Fs.files["rules"] == concat([bills, news])
+}
+
+test "a file whose order ends up the same isn't rewritten" {
+  run_as_written()
+  Fs.files["rules"] = concat(["A  :  stop\nB:stop"])
+  Stdin.after(1s, "JKq")
+  expect main() == 0 and Fs.files["rules"] == "A  :  stop\nB:stop"
+}
+
+test "a move that wasn't confirmed isn't saved" {
+  run_as_written()
+  Stdin.after(1s, "pJ")
+  Stdin.after(2s, each("nq", "\x03"))
+  _ = main()
+  expect Stdout.out.contains("Refile") and Log.lines.is_empty()
+  expect Fs.files["rules"] == concat([news, bills])
+}
+
+test "Ctrl-C isn't a success, and prints the new order without saving it" {
+  run_as_written()
+  Stdin.after(1s, "J\x03")
+  expect main() == 130 and Fs.files["rules"] == concat([news, bills])
+  expect Stdout.out.ends_with(bills + news)
+}
+
+test "an order that can't be saved is printed" {
+  run_as_written()
+  Fs.free_bytes = 0
+  Stdin.after(1s, "Jq")
+  expect main() == 1 and Fs.files["rules"] == concat([news, bills])
+  expect Stdout.out.ends_with(bills + news) and has_logged("can't save")
+}
+
+test "an edit that was made meanwhile isn't overwritten" {
+  run_as_written()
+  loaded = load_rules("rules")
+  io.save("rules", "Edited: stop\n")
+  expect keep_order("rules", loaded, rules_file.parse(bills + news).0, :quit) fails Failure { .. }
+  expect Fs.files["rules"] == "Edited: stop\n" and Stdout.out == bills + news
+}
+
+test "whatever fails during a save, the file holds the old order or the new one" {
+  loaded = load_rules("rules")
+  reordered = rules_file.parse(bills + news).0
+  simulate(() => sim.with_crashes(() => {
+    keep_order("rules", loaded, reordered, :quit) catch _ {}  // It may fail.
+  }))
+
+  Disk.restart(Sim.below(9))
+  held = Fs.files["rules"]
+  expect held == concat([bills, news])
+    or (not has_logged("saved the new order") and held == concat([news, bills]))
 }
 
 test "the terminal is put back after SIGTERM" {
   run_as_written()
-  Signals.after(1s, :term)
+  Stdin.after(1s, "J")
+  Signals.after(2s, :term)
   _ = main()
   expect Terminal.mode is :normal and Signals.exit_signal == :term
+  expect Fs.files["rules"] == concat([news, bills]) and Stdout.out.ends_with(bills + news)
 }
 
 test "it says so if there's no terminal" {

@@ -38,7 +38,7 @@ pub fn show(edit state: App) {
   if ui.has_focus("rules") { state.pane = :rules }
   if ui.has_focus("messages") { state.pane = :messages }
   ui.label(state.notice, style: Style { bold: true })
-  ui.label("K/J move  H/L nest  Tab switch  p pin  q quit", style: muted)
+  ui.label("K/J move  H/L nest  Tab switch  p pin  q save and quit", style: muted)
   handle_keys(edit state)
   if state.desk.pending is some(proposal) { confirmation(edit state, proposal) }
 }

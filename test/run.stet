@@ -35,9 +35,14 @@ fn main() {
   terminal = Exec.stream(child, :input) else panic("it has no terminal")
   var screen = tui.Pane.new(80, 24, 0)
   wait_for(terminal, edit screen, "Monthly invoice")
+  terminal.add("pJ".bytes)
+  wait_for(terminal, edit screen, "Refile 1 pinned message?")
+  terminal.add("y".bytes)
+  wait_for(terminal, edit screen, "Bills (was News)")
   terminal.add("q".bytes)
 
   // Read to the end, since it can't end while the terminal's buffer is full.
   while tasks.limit_waits(10s, () => terminal.next()) is not none {}
   if not exec.wait_for_end(child) is :exited(0) { panic("it didn't end cleanly") }
+  if io.read_text("rules") != bills + news { panic("it didn't save the new order") }
 }
