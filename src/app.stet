@@ -4,11 +4,15 @@ import ./sorter { Outcome, Sorter }
 
 pub type Pane = rules | messages
 
+// What's open on top of the panes.
+pub type Popup = details | report | help
+
 pub data App {
   desk: Sorter,
   pane: Pane = :rules,
   selected_rule: Size = 0,
   selected_message: Size = 0,
+  popup: Popup? = none,
   // What came of the last command.
   notice: Text = "",
 }
@@ -22,12 +26,12 @@ table dead_end(direction: Direction) -> Str {
 
 pub fn App.move_rule(edit self, direction: Direction) {
   outcome = @desk.move(@selected_rule, direction)
-  @follow(outcome, "Moved", dead_end(direction))
+  @follow(outcome, dead_end(direction))
 }
 
 pub fn App.confirm_move(edit self) {
   outcome = @desk.confirm()
-  @follow(outcome, "Moved", "No move is waiting.")
+  @follow(outcome, "No move is waiting.")
 }
 
 pub fn App.cancel_move(edit self) {
@@ -36,7 +40,7 @@ pub fn App.cancel_move(edit self) {
 }
 
 // Keeps the selection on the rule that moved, and says what the move did.
-fn App.follow(edit self, outcome: Outcome, verb: Str, refusal: Str) {
+fn App.follow(edit self, outcome: Outcome, refusal: Str) {
   match outcome {
     :nowhere_to_go => @notice = refusal
     :needs_confirmation => @notice.clear()
@@ -45,7 +49,7 @@ fn App.follow(edit self, outcome: Outcome, verb: Str, refusal: Str) {
       name = @desk.current.outline.entries[at].rule.name
       count = @refiled().size
       effect = if count == 0 { "No message" } else { count.with_noun("message", "messages") }
-      @notice = "{verb} {name}. {effect} changed folder."
+      @notice = "Moved {name}. {effect} changed folder."
     }
   }
 }

@@ -1,7 +1,16 @@
 // Puts routes and tallies into words.
+import ./late_labels
 import ./message { Message }
 import ./report
+import ./route { Route }
 import ./sorter { Replay }
+
+pub type Tone = heading | plain | muted | theft | warning
+pub data Line { text: Text, tone: Tone = :plain }
+
+fn name(replay: Replay, turn: Size) -> Str { replay.outline.entries[turn].rule.name }
+
+fn messages(count: Int) -> Text { count.with_noun("message", "messages") }
 
 pub fn title(sample: Message) -> Text {
   if sample.subject.is_empty() { "(no subject)" } else { sample.subject }
@@ -34,4 +43,133 @@ pub fn lost_count(replay: Replay, turn: Size) -> Size {
   var lost = Set<Size>()
   for _, indexes in replay.tallies[turn].stolen_by { lost.extend(indexes) }
   lost.size
+}
+
+// Every turn that matters to one message, and the folder that it ends in.
+pub fn about_message(replay: Replay, index: Size) -> List<Line> {
+  sample = replay.messages[index].value
+  taken = replay.routes[index]
+  sender = if sample.sender.is_empty() { "(no sender)" } else { "From {sample.sender}" }
+  var lines: List<Line> = [
+    Line { text: title(sample), tone: :heading },
+    Line { text: sender, tone: :muted },
+  ]
+
+  for turn in 0..taken.matched.size {
+    if taken.matched[turn] {
+      lines.push(about_match(replay, taken, turn))
+    } else {
+      for late in late_labels.needs_of(replay.outline, turn).late_for(sample, taken) {
+        adder = name(replay, late.added_by)
+        text = "✗ {name(replay, turn)}: label {late.label} comes later, from {adder}"
+        lines.push(Line { text, tone: :theft })
+      }
+    }
+  }
+
+  verb = if taken.filed_by is none { "Stays" } else { "Filed" }
+  lines.push(Line { text: "{verb} in {taken.folder}", tone: :heading })
+  lines
+}
+
+fn about_match(replay: Replay, taken: Route, turn: Size) -> Line {
+  entries = replay.outline.entries
+  rule = entries[turn].rule
+  if report.stopper(taken, turn) is some(thief) {
+    return Line { text: "✗ {rule.name}: already stopped by {name(replay, thief)}", tone: :theft }
+  }
+
+  thief = report.filer(entries, taken, turn)
+  var deeds = rule.labels.map(label => "label {label}")
+  if thief is some(first) {
+    deeds.push("already filed by {name(replay, first)}")
+  } else if rule.folder is some(folder) {
+    deeds.push("file {folder}")
+  }
+
+  if rule.stops { deeds.push("stop") }
+  if deeds.is_empty() { deeds.push("passes the test") }
+  mark = if report.fires(entries, taken, turn) { "✓" } else { "✗" }
+  tone: Tone = if thief is none { :plain } else { :theft }
+  Line { text: "{mark} {rule.name}: {deeds.join(", ")}", tone }
+}
+
+pub fn about_rule(replay: Replay, turn: Size) -> List<Line> {
+  rule = replay.outline.entries[turn].rule
+  tally = replay.tallies[turn]
+  var lines: List<Line> = [
+    Line { text: rule.name, tone: :heading },
+    Line { text: rule.wording, tone: :muted },
+  ]
+  lines.push(
+    if tally.is_unused() {
+      Line { text: "Unused on these samples", tone: :warning }
+    } else {
+      Line { text: "Fires on {tally.fired} of {messages(replay.routes.size)}" }
+    }
+  )
+
+  lines.append(about_misses(replay, turn))
+  for victim, other in replay.tallies {
+    if other.stolen_by.get(turn) is some(indexes) {
+      text = "Steals from {name(replay, victim)}: {examples(replay, indexes)}"
+      lines.push(Line { text, tone: :theft })
+    }
+  }
+
+  lines
+}
+
+// Why a rule doesn't get more messages.
+fn about_misses(replay: Replay, turn: Size) -> List<Line> {
+  tally = replay.tallies[turn]
+  var lines = tally.stolen_by.keys().sorted().map(thief => Line {
+    text: "Intercepted by {name(replay, thief)}: {examples(replay, tally.stolen_by[thief])}",
+    tone: :theft,
+  })
+
+  for late, count in replay.late[turn] {
+    adder = name(replay, late.added_by)
+    text = "Label {late.label} comes later, from {adder}: {messages(count)}"
+    lines.push(Line { text, tone: :theft })
+  }
+
+  if lines.is_empty() and tally.is_unused() {
+    is_nested = replay.outline.entries[turn].depth > 0
+    tests = if is_nested { "its tests and the shared ones" } else { "its tests" }
+    lines.push(Line { text: "No sample passes {tests}" })
+  }
+
+  lines
+}
+
+fn examples(replay: Replay, indexes: [Size]) -> Text {
+  first = title(replay.messages[indexes[0]].value)
+  if indexes.size == 1 { "“{first}”" } else { "“{first}” and {indexes.size - 1} more" }
+}
+
+// Every unused rule, and then every theft.
+pub fn about_all(replay: Replay) -> List<Line> {
+  var unused = List<Line>(), thefts = List<Line>()
+  for turn, tally in replay.tallies {
+    if tally.is_unused() {
+      unused.push(Line { text: name(replay, turn), tone: :warning })
+      for line in about_misses(replay, turn) { unused.push(Line { text: "  {line.text}" }) }
+    }
+
+    for thief in tally.stolen_by.keys().sorted() {
+      stolen = examples(replay, tally.stolen_by[thief])
+      thefts.push(Line { text: "{name(replay, thief)} steals from {name(replay, turn)}: {stolen}" })
+    }
+  }
+
+  section("Unused on these samples", unused)
+    + [Line { text: "" }]
+    + section("Stolen messages", thefts)
+}
+
+fn section(heading: Str, take lines: List<Line>) -> List<Line> {
+  if lines.is_empty() { lines.push(Line { text: "None", tone: :muted }) }
+  lines.insert(0, Line { text: heading, tone: :heading })
+  lines
 }

@@ -1,8 +1,8 @@
 // What the screen shows, and what each key does.
 import extra/term_ui as ui
 import extra/tui { Style }
-import ./app { App }
-import ./explain
+import ./app { App, Popup }
+import ./explain { Line, Tone }
 import ./outline { Direction }
 import ./sorter { Proposal }
 
@@ -24,6 +24,27 @@ const warning = Style { color: :red }
 const changed = Style { color: :yellow, bold: true }
 const muted = Style { dim: true }
 
+table style_of(tone: Tone) -> Style {
+  :heading => Style { bold: true }
+  :plain   => Style {}
+  :muted   => muted
+  :theft   => Style { color: :magenta }
+  :warning => warning
+}
+
+const help: List<Text> = [
+  "↑ ↓         select a rule or a message",
+  "Tab         switch between rules and messages",
+  "K J         move the rule up or down (or Shift-↑ ↓)",
+  "L H         nest it under the rule above, or take it out (or Shift-→ ←)",
+  "n           go to the next message that the last move refiled",
+  "p           pin or unpin the selected message",
+  "Enter       show the details in full",
+  "r           report every unused rule and stolen message",
+  "q           save the order and quit",
+  "Ctrl-C      quit without saving",
+]
+
 table MoveKey | direction: Direction | letter: Char | arrow: tui.Key {
   up          | :up                  | 'K'          | :up
   down        | :down                | 'J'          | :down
@@ -33,14 +54,19 @@ table MoveKey | direction: Direction | letter: Char | arrow: tui.Key {
 
 // This runs again after every key, so change the state only inside a handler.
 pub fn show(edit state: App) {
-  ui.row(height: :fill, () => rule_list(edit state))
+  ui.row(height: :fill, () => {
+    rule_list(edit state)
+    details_pane(state)
+  })
+
   message_list(edit state)
   if ui.has_focus("rules") { state.pane = :rules }
   if ui.has_focus("messages") { state.pane = :messages }
   ui.label(state.notice, style: Style { bold: true })
-  ui.label("K/J move  H/L nest  Tab switch  p pin  q save and quit", style: muted)
+  ui.label("K/J move  L/H nest  Tab switch  p pin  r report  ? help  q save and quit", style: muted)
   handle_keys(edit state)
   if state.desk.pending is some(proposal) { confirmation(edit state, proposal) }
+  if state.popup is some(popup) { show_popup(edit state, popup) }
 }
 
 // These work in either pane, so that one message can be watched while a rule moves.
@@ -57,6 +83,9 @@ fn handle_keys(edit state: App) {
   }
 
   if ui.is_pressed(:char('p')) { state.toggle_pin() }
+  if ui.is_pressed(:enter) { state.popup = :details }
+  if ui.is_pressed(:char('r')) { state.popup = :report }
+  if ui.is_pressed(:char('?')) { state.popup = :help }
   if ui.is_pressed(:char('q')) { ui.quit() }
 }
 
@@ -78,6 +107,39 @@ fn confirmation(edit state: App, proposal: Proposal) {
     ui.label("y move it  n keep the order", style: muted)
     if ui.is_pressed(:char('y')) { state.confirm_move() }
     if ui.is_pressed(:char('n')) or ui.is_pressed(:escape) { state.cancel_move() }
+  })
+}
+
+fn details(state: App) -> List<Line> {
+  match state.pane {
+    :rules => explain.about_rule(state.desk.current.value, state.selected_rule)
+    :messages => explain.about_message(state.desk.current.value, state.selected_message)
+  }
+}
+
+fn details_pane(state: App) {
+  lines = details(state)
+  ui.panel("Details (Enter)", width: :fill, () => ui.with_size((_, rows) => {
+    // One line more than fits makes the pane end in an ellipsis.
+    for line in lines.first_items(rows + 1) { show_line(line) }
+  }))
+}
+
+fn show_line(line: Line) { ui.text(line.text, style: style_of(line.tone)) }
+
+fn show_popup(edit state: App, popup: Popup) {
+  (title, lines) = match popup {
+    :details => ("Details", details(state))
+    :report => ("Report", explain.about_all(state.desk.current.value))
+    :help => ("Keys", help.map(text => Line { text }))
+  }
+
+  ui.dialog(popup.name, title, width: :percent(100), height: :percent(100), () => {
+    ui.scroll_list("lines", lines.size, row => show_line(lines[row]))
+    ui.label("↑/↓ scroll  Esc close", style: muted)
+    if ui.is_pressed(:escape) or ui.is_pressed(:enter) or ui.is_pressed(:char('q')) {
+      state.popup = none
+    }
   })
 }
 

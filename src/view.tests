@@ -97,3 +97,33 @@ test "a move can be declined" {
   shown = screen.press("{end}\t{end}pK" + each("n", escape))
   expect not shown.contains("Refile") and screen.order() == "News Acme .Bills Tag"
 }
+
+test "the details follow the selected rule or message" {
+  expect screen_after(down).contains("Intercepted by News: “Monthly invoice”")
+  expect screen_after("\t{down}").contains("✓ News: file News, stop")
+}
+
+test "the report and the help open and close" {
+  var screen = Screen.new()
+  expect screen.press("r").contains("News steals from Tag")
+  expect not screen.press(escape).contains("Stolen messages")
+  expect screen.press("?").contains("quit without saving")
+  expect not screen.press("q").contains("quit without saving") and not screen.session.has_quit()
+}
+
+test "no keys break the screen at any size, or refile a pinned message without a y" (
+  choices: List<u8>,
+) {
+  var screen = Screen.new(each((80, 24), (20, 6), (1, 1)))
+  for choice in choices.first_items(30) {
+    events = screen.session.active_events()
+    event = events[choice % events.size]
+    before = screen.state.desk
+    screen.session.send_event(event)
+    _ = screen.press("")
+    for index in before.pins {
+      expect event is :key(:char('y'), _)
+        or screen.state.desk.current.routes[index].folder == before.current.routes[index].folder
+    }
+  }
+}

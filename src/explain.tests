@@ -1,0 +1,76 @@
+import ./rules_file
+
+fn sample_replay() -> Replay {
+  rules = """
+    Due: if label is money then label due
+    News: if subject contains monthly then file News
+    Acme: if sender is acme@x.example
+      Tag: if subject contains invoice then label money, file Tagged
+      Bills: if subject contains invoice then file Bills
+      Sale: if subject contains sale then stop
+    Halt: if subject contains monthly then stop
+    Rest: file Archive
+    """
+  samples = ["Monthly invoice", "Invoice 2", "Invoice 3"].map(subject => {
+    Frozen.of(Message.new("acme@x.example", subject))
+  })
+
+  Replay.new(rules_file.parse(rules).0, samples)
+}
+
+fn texts(lines: [Line]) -> List<Text> { lines.map(line => line.text) }
+
+test "a message's route says what each rule did, or why it couldn't" {
+  expect texts(about_message(sample_replay(), 0)) == [
+    "Monthly invoice",
+    "From acme@x.example",
+    "✗ Due: label money comes later, from Tag",
+    "✓ News: file News",
+    "✓ Acme: passes the test",
+    "✓ Tag: label money, already filed by News",
+    "✗ Bills: already filed by News",
+    "✓ Halt: stop",
+    "✗ Rest: already stopped by Halt",
+    "Filed in News",
+  ]
+}
+
+test "a rule's details name its thieves and its victims" {
+  expect texts(about_rule(sample_replay(), 3)) == [
+    "Tag",
+    "if subject contains invoice then label money, file Tagged",
+    "Fires on 3 of 3 messages",
+    "Intercepted by News: “Monthly invoice”",
+    "Steals from Bills: “Invoice 2” and 1 more",
+    "Steals from Rest: “Invoice 2” and 1 more",
+  ]
+}
+
+test "a message that's stolen twice is counted once" {
+  expect stolen_count(sample_replay(), 3) == 2 and lost_count(sample_replay(), 7) == 3
+}
+
+test "the report gives every unused rule with its cause, and every theft" {
+  expect texts(about_all(sample_replay())) == [
+    "Unused on these samples",
+    "Due",
+    "  Label money comes later, from Tag: 3 messages",
+    "Bills",
+    "  Intercepted by News: “Monthly invoice”",
+    "  Intercepted by Tag: “Invoice 2” and 1 more",
+    "Sale",
+    "  No sample passes its tests and the shared ones",
+    "Rest",
+    "  Intercepted by News: “Monthly invoice”",
+    "  Intercepted by Tag: “Invoice 2” and 1 more",
+    "  Intercepted by Halt: “Monthly invoice”",
+    "",
+    "Stolen messages",
+    "News steals from Tag: “Monthly invoice”",
+    "News steals from Bills: “Monthly invoice”",
+    "Tag steals from Bills: “Invoice 2” and 1 more",
+    "News steals from Rest: “Monthly invoice”",
+    "Tag steals from Rest: “Invoice 2” and 1 more",
+    "Halt steals from Rest: “Monthly invoice”",
+  ]
+}
