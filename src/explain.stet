@@ -81,17 +81,19 @@ fn about_match(replay: Replay, taken: Route, turn: Size) -> Line {
 
   thief = report.filer(entries, taken, turn)
   var deeds = rule.labels.map(label => "label {label}")
-  if thief is some(first) {
-    deeds.push("already filed by {name(replay, first)}")
-  } else if rule.folder is some(folder) {
-    deeds.push("file {folder}")
+  if thief is none and rule.folder is some(folder) { deeds.push("file {folder}") }
+  if rule.stops { deeds.push("stop") }
+  done: Text = if deeds.is_empty() { "passes the test" } else { deeds.join(", ") }
+  first = thief else return Line { text: "✓ {rule.name}: {done}" }
+
+  lost = "already filed by {name(replay, first)}"
+  text = if report.fires(entries, taken, turn) {
+    "✓ {rule.name}: {done} ({lost})"
+  } else {
+    "✗ {rule.name}: {lost}"
   }
 
-  if rule.stops { deeds.push("stop") }
-  if deeds.is_empty() { deeds.push("passes the test") }
-  mark = if report.fires(entries, taken, turn) { "✓" } else { "✗" }
-  tone: Tone = if thief is none { :plain } else { :theft }
-  Line { text: "{mark} {rule.name}: {deeds.join(", ")}", tone }
+  Line { text, tone: :theft }
 }
 
 pub fn about_rule(replay: Replay, turn: Size) -> List<Line> {

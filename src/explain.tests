@@ -27,7 +27,7 @@ test "a message's route says what each rule did, or why it couldn't" {
     "✗ Due: label money comes later, from Tag",
     "✓ News: file News",
     "✓ Acme: passes the test",
-    "✓ Tag: label money, already filed by News",
+    "✓ Tag: label money (already filed by News)",
     "✗ Bills: already filed by News",
     "✓ Halt: stop",
     "✗ Rest: already stopped by Halt",

@@ -14,10 +14,10 @@ const rule_columns = [
 ]
 
 const message_columns = [
-  ui.TableColumn { title: "Pin", width: :fixed(3), align: :center },
-  ui.TableColumn { title: "Subject" },
-  ui.TableColumn { title: "Route" },
-  ui.TableColumn { title: "Folder" },
+  ui.TableColumn { title: "", width: :fixed(1) },
+  ui.TableColumn { title: "Subject", width: :weighted(3) },
+  ui.TableColumn { title: "Route", width: :weighted(4) },
+  ui.TableColumn { title: "Folder", width: :weighted(3) },
 ]
 
 const warning = Style { color: :red }
@@ -161,7 +161,7 @@ fn rule_cell(state: App, turn: Size, column: Size) {
   entry = replay.outline.entries[turn]
   tally = replay.tallies[turn]
   match column {
-    0 => ui.label("│ ".repeat(entry.depth) + entry.rule.name)
+    0 => ui.label("  ".repeat(entry.depth) + entry.rule.name)
     1 if tally.is_unused() => ui.label("unused", style: warning, align: :right)
     1 => count_cell(tally.fired)
     2 => count_cell(explain.stolen_count(replay, turn))
@@ -190,7 +190,7 @@ fn message_cell(state: App, index: Size, column: Size) {
   replay = state.desk.current.value
   before = state.desk.previous.value
   match column {
-    0 => ui.label(if state.desk.pins.has(index) { "●" } else { "" }, align: :center)
+    0 => ui.label(if state.desk.pins.has(index) { "●" } else { "" })
     1 => ui.label(explain.title(replay.messages[index].value))
     2 => {
       path = explain.short_route(replay, index)
@@ -202,11 +202,7 @@ fn message_cell(state: App, index: Size, column: Size) {
     else => {
       folder = replay.routes[index].folder
       was = before.routes[index].folder
-      if folder == was {
-        ui.label(folder)
-      } else {
-        ui.label("{folder} (was {was})", style: changed)
-      }
+      if folder == was { ui.label(folder) } else { ui.label("{folder} ← {was}", style: changed) }
     }
   }
 }

@@ -43,7 +43,7 @@ fn screen_after(keys: Str) -> Text {
 test "each rule shows how many samples it fires on, steals and loses" {
   shown = screen_after("")
   expect shown.contains("News 1 1") and shown.contains("Acme 1 1") and shown.contains("Tag 1 1")
-  expect shown.contains("│ Bills unused")
+  expect shown.contains("Bills unused")
 }
 
 test "each message shows its route and its folder" {
@@ -61,7 +61,7 @@ fn Screen.order(self) -> Text {
 
 test "a move shows each message's new route" {
   shown = screen_after(end + each("K", "\x1b[1;2A"))
-  expect shown.contains("Last invoice Tag › Acme › Bills Bills (was Inbox)")
+  expect shown.contains("Last invoice Tag › Acme › Bills Bills ← Inbox")
   expect shown.contains("Moved Tag. 1 message changed folder.")
 }
 
@@ -88,7 +88,7 @@ test "a move that refiles a pinned message asks first, and only y makes it" {
   expect shown.contains("Refile 1 pinned message?") and shown.contains("Last invoice Inbox → Bills")
   expect screen.press("KK\r pq").contains("Refile") and screen.order() == "News Acme .Bills Tag"
   expect not screen.session.has_quit()
-  expect screen.press("y").contains("● Last invoice Tag › Acme › Bills Bills (was Inbox)")
+  expect screen.press("y").contains("● Last invoice Tag › Acme › Bills Bills ← Inbox")
   expect screen.order() == "News Tag Acme .Bills"
 }
 

@@ -38,7 +38,7 @@ fn main() {
   terminal.add("pJ".bytes)
   wait_for(terminal, edit screen, "Refile 1 pinned message?")
   terminal.add("y".bytes)
-  wait_for(terminal, edit screen, "Bills (was News)")
+  wait_for(terminal, edit screen, "Bills ← News")
   terminal.add("q".bytes)
 
   // Read to the end, since it can't end while the terminal's buffer is full.
