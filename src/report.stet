@@ -30,6 +30,16 @@ pub fn fires(entries: [Entry], taken: Route, turn: Size) -> Bool {
     taken.matched[turn] and every stop in 0..turn { taken.stopped_by != stop }
   }
 
+  // Losing the folder to an earlier rule silences only a rule that does nothing else.
+  claim if taken.matched[turn] and every stop in 0..turn { taken.stopped_by != stop } {
+    result
+      == not (taken.filed_by is some(first)
+        and first < turn
+        and entries[turn].rule.folder is not none
+        and entries[turn].rule.labels.is_empty()
+        and not entries[turn].rule.stops)
+  }
+
   // A rule never misses a message that it matches without a rule to blame.
   claim if taken.matched[turn] and not result {
     (taken.stopped_by is some(stop) and steals(entries, taken, stop, turn))

@@ -75,6 +75,10 @@ pub fn Sorter.new(take rules: Outline, take messages: List<Message>) -> Sorter {
 }
 
 pub fn Sorter.toggle_pin(edit self, index: Size) {
+  claim every other: Size {
+    @pins.has(other) == ((old self).pins.has(other) != (other == index))
+  }
+
   if @pins.has(index) { _ = @pins.swap_remove(index) } else { _ = @pins.add(index) }
 }
 
@@ -88,8 +92,14 @@ pub fn Sorter.move(edit self, at: Size, direction: Direction) -> Outcome {
     @current == (old self).current
   }
 
-  // The user is only asked when a pinned message would change folder.
-  claim if result is :needs_confirmation { not @pins_at_stake().is_empty() }
+  // A possible move is held back only if it would refile a pinned message.
+  claim (result is :nowhere_to_go) == ((old self).current.outline.moved(at, direction) is none)
+  claim if result is :needs_confirmation {
+    not @pins_at_stake().is_empty()
+      and @pending is some(proposal)
+      and (old self).current.outline.moved(at, direction) is some(moved)
+      and proposal.replay.outline == moved.outline
+  }
 
   moved = @current.outline.moved(at, direction) else return :nowhere_to_go
   replay = Frozen.of(Replay.new(moved.outline, @current.messages))
