@@ -17,3 +17,28 @@
 5. Reordering and saving never lose, repeat or reword a rule.
 6. A rule is called unused exactly when it fires on no sample, and the rules that are blamed are
    the ones that intercepted its messages.
+
+## Other rules
+- Names of rules have to differ, whatever their case, and can't hold a colon.
+- A rule has at most one `file`, and `stop` comes last. A stop ends all processing, even if nested.
+- A rule with actions can have rules nested under it. Its own actions come first.
+- A shared test with no actions fires whenever a message reaches it and passes.
+- Accents count in tests. Labels are shown in lower case, and folder names are compared exactly.
+- In quotes, `\"` is a quote and `\\` is a backslash.
+- A rule is still a thief if it files the message in the folder that its victim would have.
+- To find whom a stop intercepted, the message is run on as if no rule stopped it. So a stop is
+  blamed for a rule that only lacked a label from another stopped rule. Only the first stop is blamed.
+- A rule that misses a message only because a label is added after its test is told so, with the
+  name of the rule that adds it.
+- Up and down never leave a shared test. A rule that's nested goes last under its new test, and one
+  that's taken out goes just after its old one.
+- A pinned message stays pinned after a confirmed move.
+- Saving keeps each rule's wording, and the comments and blank lines above it move with it. Comments
+  at the top that a blank line sets apart stay there. Indentation and line endings are made uniform.
+- The file isn't written if the order ends up the same, or if something else changed it meanwhile.
+  A new order that isn't saved, whether after a failure, Ctrl-C or a signal, is printed instead.
+- In a folder of messages, hidden files and subfolders are passed over. Any other file that isn't
+  mail is an error, and so is having no rules or no messages.
+- In an mbox, a message starts at a `From ` line that has a blank line before it and a header after.
+- The exit code is 0 after `q`, 1 for bad input or a failed save, 2 for a wrong command line, and 130
+  after Ctrl-C.
