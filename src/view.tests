@@ -1,6 +1,6 @@
-// A Session runs the view with no terminal.
 import ./message { Message }
 import ./rules_file
+import ./screen { Screen, down, end, escape }
 import ./sorter { Sorter }
 
 const rules = """
@@ -10,40 +10,22 @@ const rules = """
   Tag: if subject contains invoice then label money
   """
 
-const down = "\x1b[B"
-const end = "\x1b[F"
-const escape = "\x1b"
-
-type Screen { state: App, session: ui.Session }
-
-fn Screen.new(size: (Int, Int) = (100, 30)) -> Screen {
+fn start(size: (Int, Int) = (100, 30)) -> Screen {
   samples = [
     Message.new("ann@home.example", "Hello"),
     Message.new("billing@acme.example", "Monthly invoice"),
     Message.new("billing@acme.example", "Last invoice"),
   ]
-  state = App { desk: Sorter.new(rules_file.parse(rules).0, samples) }
-  var screen = Screen { state, session: ui.Session.new(size) }
-  _ = screen.press("")
-  screen
-}
-
-// Returns the text on the screen after these keys, with each run of spaces shortened to one.
-fn Screen.press(edit self, keys: Str) -> Text {
-  @session.send_keys(keys)
-  frame = @session.render((edit provider) => with ui.View = edit provider { show(edit @state) })
-  frame.text().lines().map(line => line.words().list().join(" ")).join("\n")
+  Screen.new(Sorter.new(rules_file.parse(rules).0, samples), size)
 }
 
 fn screen_after(keys: Str) -> Text {
-  var screen = Screen.new()
+  var screen = start()
   screen.press(keys)
 }
 
 test "each rule shows how many samples it fires on, steals and loses" {
-  shown = screen_after("")
-  expect shown.contains("News 1 1") and shown.contains("Acme 1 1") and shown.contains("Tag 1 1")
-  expect shown.contains("Bills unused")
+  expect start().rule_rows() == ["News|1|1|", "Acme|1||1", "  Bills|unused||", "Tag|1||1"]
 }
 
 test "each message shows its route and its folder" {
@@ -53,8 +35,8 @@ test "each message shows its route and its folder" {
   expect shown.contains("Last invoice Acme › Tag Inbox")
 }
 
-fn Screen.order(self) -> Text {
-  @state.desk.current.outline.entries
+fn order(screen: Screen) -> Text {
+  screen.state.desk.current.outline.entries
     .map(entry => ".".repeat(entry.depth) + entry.rule.name)
     .join(" ")
 }
@@ -66,36 +48,81 @@ test "a move shows each message's new route" {
 }
 
 test "the selection follows the rule that moves, even from the other pane" {
-  var screen = Screen.new()
+  var screen = start()
   _ = screen.press("\tJJ")
-  expect screen.order() == "Acme .Bills Tag News"
+  expect order(screen) == "Acme .Bills Tag News"
   _ = screen.press("L")
-  expect screen.order() == "Acme .Bills Tag .News"
+  expect order(screen) == "Acme .Bills Tag .News"
   expect screen.press("K").contains("It's already first at its level.")
   _ = screen.press("HK")
-  expect screen.order() == "Acme .Bills News Tag"
+  expect order(screen) == "Acme .Bills News Tag"
 }
 
 test "n goes to the message that changed folder" {
-  var screen = Screen.new()
+  var screen = start()
   _ = screen.press(end + "Kn")
   expect screen.state.selected_message == 2 and screen.state.pane is :messages
 }
 
+test "n visits every message that changed folder, and goes around at the end" {
+  var screen = start()
+  expect screen.press("n").contains("No message has just changed folder.")
+
+  samples = ["A bill", "Hello", "A bill too", "Bye"].map(subject => Message.new("ann", subject))
+  text = "Rest: file Archive\nBills: if subject contains bill then file Bills"
+  screen = Screen.new(Sorter.new(rules_file.parse(text).0, samples))
+  expect screen.press("J").contains("Moved Rest. 2 messages changed folder.")
+  for index in [2, 0, 2] {
+    _ = screen.press("n")
+    expect screen.state.selected_message == index
+  }
+}
+
 test "a move that refiles a pinned message asks first, and only y makes it" {
-  var screen = Screen.new()
+  var screen = start()
   shown = screen.press("{end}\t{end}pK")
   expect shown.contains("Refile 1 pinned message?") and shown.contains("Last invoice Inbox → Bills")
-  expect screen.press("KK\r pq").contains("Refile") and screen.order() == "News Acme .Bills Tag"
+  expect screen.press("KK\r pq").contains("Refile") and order(screen) == "News Acme .Bills Tag"
   expect not screen.session.has_quit()
   expect screen.press("y").contains("● Last invoice Tag › Acme › Bills Bills ← Inbox")
-  expect screen.order() == "News Tag Acme .Bills"
+  expect order(screen) == "News Tag Acme .Bills"
+}
+
+test "the confirmation gives each pinned message's own folders" {
+  text = """
+    Rest: file Archive
+    Acme: if sender contains acme
+      Bills: if subject contains invoice then file Bills
+      Sales: if subject contains sale then file Sales
+      Other: if subject contains other then file Other
+    """
+  samples = ["Hello", "Other", "Invoice", "Sale"].map(subject => Message.new("acme", subject))
+  var screen = Screen.new(Sorter.new(rules_file.parse(text).0, samples))
+
+  // Hello is pinned and stays, and Other moves but isn't pinned.
+  var shown = screen.press("\tp{down}{down}p{down}pJ")
+  expect shown.contains("Refile 2 pinned messages?") and shown.contains("Moving Rest would change")
+  expect shown.contains("Invoice Archive → Bills") and shown.contains("Sale Archive → Sales")
+  expect shown.count("→") == 2
+
+  shown = screen.press("yK")
+  expect shown.contains("Invoice Bills → Archive") and shown.contains("Sale Sales → Archive")
+}
+
+test "p pins and unpins the selected message, from either list" {
+  var screen = start()
+  var shown = screen.press("\t{down}" + each("", "\t", "\t{end}") + "p")
+  expect screen.message_rows().map(row => row.starts_with("●")) == [false, true, false]
+  expect shown.contains("Pinned. You'll be asked before it leaves News.")
+
+  shown = screen.press("p")
+  expect shown.contains("Unpinned.") and not shown.contains("●")
 }
 
 test "a move can be declined" {
-  var screen = Screen.new()
+  var screen = start()
   shown = screen.press("{end}\t{end}pK" + each("n", escape))
-  expect not shown.contains("Refile") and screen.order() == "News Acme .Bills Tag"
+  expect not shown.contains("Refile") and order(screen) == "News Acme .Bills Tag"
 }
 
 test "the details follow the selected rule or message" {
@@ -103,8 +130,14 @@ test "the details follow the selected rule or message" {
   expect screen_after("\t{down}").contains("✓ News: file News, stop")
 }
 
+test "Enter shows the selected rule's or message's details in full" {
+  (keys, detail) = each((down, "Intercepted by News"), ("\t{down}", "✓ News: file News, stop"))
+  shown = screen_after("{keys}\r")
+  expect shown.contains(detail) and not shown.contains("Fires Steals")
+}
+
 test "the report and the help open and close" {
-  var screen = Screen.new()
+  var screen = start()
   expect screen.press("r").contains("News steals from Tag")
   expect not screen.press(escape).contains("Stolen messages")
   expect screen.press("?").contains("quit without saving")
@@ -114,7 +147,7 @@ test "the report and the help open and close" {
 test "no keys break the screen at any size, or refile a pinned message without a y" (
   choices: List<u8>,
 ) {
-  var screen = Screen.new(each((80, 24), (20, 6), (1, 1)))
+  var screen = start(each((80, 24), (20, 6), (1, 1)))
   for choice in choices.first_items(30) {
     events = screen.session.active_events()
     event = events[choice % events.size]
