@@ -32,3 +32,41 @@ test "a file with no sender or subject is refused" {
 test "no bytes make the reader panic" (bytes: List<u8>) {
   _ = read_all(concat([each("", "From a\n", "From: ", "Subject: "), bytes])) catch NotMail(_) { [] }
 }
+
+table BodyLine | text: Str {
+  blank        | ""
+  prose        | "Pay up"
+  like_subject | "Subject: no"
+  like_sender  | "From: no@x.example"
+  // Neither of these starts a message, since one has no header after it and one no blank before.
+  lone_from    | "From now on\nwe sell: hats"
+  quoted_mail  | "She wrote:\nFrom b\nSubject: no"
+}
+
+type Letter { is_folded: Bool, is_subject_first: Bool, body: List<BodyLine> }
+
+test "every message of an mbox is read once, whatever its body holds" (letters: List<Letter>) {
+  var text = "", expected = List<(Text, Text)>()
+  for number, letter in letters {
+    sender = "From: n{number}@x.example\n"
+    subject = "Subject: Letter{if letter.is_folded { "\n" } else { "" }} {number}\n"
+    text.add("From x\n" + if letter.is_subject_first { subject + sender } else { sender + subject })
+    text.add("\n")
+    for line in letter.body { text.add("{line.text}\n") }
+    text.add("\n")
+    expected.push(("n{number}@x.example", "Letter {number}"))
+  }
+
+  expect read_all(text).map(sample => (sample.sender, sample.subject)) == expected
+}
+
+test "each of several senders' addresses is kept, and a name can't pass for one" {
+  sample = Message.new(`"boss@x.example" <Ann@x.example>, bo@x.example`, "")
+  expect sample.address_keys == ["ann@x.example", "bo@x.example"]
+}
+
+test "an encoded subject is tested as it's shown, whatever its case" {
+  sample = Message.new("=?iso-8859-1?Q?ZO=CB?= <z@x.example>", "=?utf-8?Q?_CAF=C3=89_?=")
+  expect sample.subject == "CAFÉ" and sample.subject_key == "café"
+  expect sample.sender_key == "zoë <z@x.example>"
+}

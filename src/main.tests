@@ -130,3 +130,42 @@ test "a missing file is named" {
   _ = Fs.files.swap_remove(name)
   expect main() == 1 and has_logged("\"{name}\": no such file")
 }
+
+test "every source's messages are loaded, in the order that they're named" {
+  run_as_written()
+  io.make_folders("inbox")
+  io.save("inbox/a.mbox", "From a\nSubject: Second\n\nFrom b\nSubject: Third\n")
+  io.save("inbox/b.eml", "Subject: Fourth\n")
+  io.save("empty", "")
+  io.save("last.eml", "Subject: Fifth\n")
+  Env.arguments = ["rules", "mail", "inbox", "empty", "last.eml"]
+  Stdin.after(1s, "q")
+  expect main() == 0 and Stdout.out.contains("Messages (5)")
+
+  places = ["Monthly invoice", "Second", "Third", "Fourth", "Fifth"].map(subject => {
+    Stdout.out.cut_bytes(subject).0.size
+  })
+
+  expect places.is_sorted() and places[4] < Stdout.out.size
+}
+
+test "one bad source is an error, wherever it's named" {
+  run_as_written()
+  io.make_folders("inbox")
+  io.save("inbox/a.eml", "Subject: one\n")
+  io.save("inbox/list.txt", "milk and eggs\n")
+  (bad, complaint) = each(("inbox", `list.txt" isn't mail`), ("gone", `"gone": no such file`))
+  Env.arguments = if each(true, false) { ["rules", bad, "mail"] } else { ["rules", "mail", bad] }
+  expect main() == 1 and has_logged(complaint) and Stdout.out.is_empty()
+}
+
+test "rules that aren't UTF-8 are refused, since saving would change them" {
+  run_as_written()
+  Fs.files["rules"] = concat(["Caf", [0xe9], ": stop\n"])
+  expect main() == 1 and has_logged(`"rules" isn't UTF-8`)
+}
+
+test "a wrong command line exits with 2" {
+  Env.arguments = if each(true, false) { ["rules"] } else { ["--fast", "rules", "mail"] }
+  expect main() == 2
+}
