@@ -37,9 +37,12 @@ pub fn match_key(text: Str) -> Text {
 }
 
 pub fn parse(line: Str) -> Rule {
-  (name, some(wording)) = line.cut(':') else fail expected("a name and a colon")
+  (name, some(rest)) = line.cut(':') else fail expected("a name and a colon")
   if name.is_blank() { fail expected("a name before the colon") }
-  var rule = Rule { name: name.trim(), wording: wording.trim() }, input = scan.new(wording)
+
+  // The rule has to mean what its wording does, since that's all that is saved.
+  wording = rest.trim()
+  var rule = Rule { name: name.trim(), wording }, input = scan.new(wording)
 
   if eat_keyword(edit input, "if") {
     rule.tests.push(parse_test(edit input))

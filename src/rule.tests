@@ -25,6 +25,10 @@ test "a rule may have only tests, or only actions" {
   expect catch_all.folder == "Archive"
 }
 
+test "space that the saved wording leaves out isn't part of a folder" {
+  expect parse("A: file Bills" + each(" ", "\r", "\x0c")) == parse("A: file Bills")
+}
+
 test "any text can be quoted" (text: Text) {
   quoted = text.replace(`\`, `\\`).replace(`"`, `\"`)
   expect parse("A: if subject contains \"{quoted}\"").tests == [:subject_contains(match_key(text))]

@@ -24,11 +24,12 @@ pub fn parse(text: Str) -> (Outline, Layout) {
     line_ending: if text.contains("\r\n") { "\r\n" } else { "\n" },
   }
 
-  for index, line in text.trim_prefix(byte_order_mark).lines() {
+  // `lines` drops the byte order mark.
+  for index, line in text.lines() {
     number = index + 1
     content = line.trim_start()
     if content.is_empty() or content.starts_with("#") {
-      comments.push(if rules.entries.is_empty() { line } else { content })
+      comments.push(line)
       continue
     }
 
@@ -43,11 +44,11 @@ pub fn parse(text: Str) -> (Outline, Layout) {
     }
 
     if rules.entries.is_empty() { layout.heading = take_heading(edit comments) }
-    parsed.comments = replace(edit comments, [])
+    parsed.comments = unindented(replace(edit comments, []))
     rules.add(parsed, depth)
   }
 
-  layout.ending = comments
+  layout.ending = unindented(comments)
   (rules, layout)
 }
 
@@ -72,6 +73,8 @@ fn take_heading(edit comments: List<Text>) -> List<Text> {
   replace(edit comments, about_first_rule)
 }
 
+fn unindented(lines: [Text]) -> List<Text> { lines.map(line => line.trim_start()) }
+
 pub fn write(rules: Outline, layout: Layout) -> Text {
   var lines = copy layout.heading
   for entry in rules.entries {
@@ -84,7 +87,10 @@ pub fn write(rules: Outline, layout: Layout) -> Text {
   }
 
   lines.extend(layout.ending)
-  var text: Text = if layout.has_byte_order_mark { byte_order_mark } else { "" }
+
+  // Joining two files can leave a mark in a name. At the top, it would be read as the file's own.
+  starts_with_mark = lines.first() is some(line) and line.starts_with(byte_order_mark)
+  var text: Text = if layout.has_byte_order_mark or starts_with_mark { byte_order_mark } else { "" }
   for line in lines { text.add(line + layout.line_ending) }
   text
 }

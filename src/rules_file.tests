@@ -38,6 +38,17 @@ test "a file is written back as it was" {
   expect rewritten(text) == text
 }
 
+test "the first rule's comments are indented like any other's" {
+  expect rewritten("  # Top\n\n   # About A\nA: stop\n") == "  # Top\n\n# About A\nA: stop\n"
+}
+
+test "a name that begins with a byte order mark keeps it at the top of the file" {
+  name = byte_order_mark + each("A", "# B")
+  (rules, layout) = parse(each("", byte_order_mark) + "A: stop\n{name}: stop\n")
+  moved = rules.moved(1, :up) else panic("it can move up")
+  expect parse(write(moved.outline, layout)).0 == moved.outline
+}
+
 test "a mistake is reported with its line" {
   expect parse("# hello\n\nA stop") fails BadLine {
     number: 3,

@@ -1,0 +1,239 @@
+// Draws a whole file of rules, reorders it, and checks every byte of what would be saved.
+import ./outline { Direction, Outline }
+import ./rule { Rule, Test, match_key }
+import ./rules_file
+
+// Each of these means something somewhere in the format, or is easily lost.
+table Piece | text: Str {
+  word      | "Bill"
+  keyword   | " then "
+  accent    | "e\u{301}"
+  space     | "  "
+  tab       | "\t"
+  hash      | "#"
+  colon     | ":"
+  comma     | ","
+  quote     | "\""
+  backslash | "\\"
+  mark      | "\u{feff}"
+}
+
+table Gap | text: Str {
+  one     | " "
+  wide    | "   "
+  tab     | "\t"
+}
+
+table Margin | text: Str {
+  flush      | ""
+  space      | " "
+  tab        | "\t"
+  form_feed  | "\x0c"
+  cr         | "\r"
+}
+
+type Phrase = List<Piece> where it.size <= 4
+type Value = bare | quoted(Phrase)
+type Field = sender_contains | sender_is | subject_contains | subject_is | label_is
+type Remark = blank(Gap?) | comment(Gap?, Phrase)
+type Remarks = List<Remark> where it.size <= 3
+type Values = List<Value> where it.size <= 2
+type Checks = List<(Field, Value)> where it.size <= 2
+
+type Draft {
+  remarks: Remarks,
+  name: Phrase,
+  checks: Checks,
+  labels: Values,
+  folder: Value?,
+  stops: Bool,
+  depth: u8,
+  // How much further the rules under this one are indented.
+  step: Gap,
+  gap: Gap,
+  margin: Margin,
+}
+
+type Drafts = List<Draft> where it.size <= 6
+type Moves = List<(u8, Direction)> where it.size <= 8
+
+type Sheet {
+  has_mark: Bool,
+  uses_crlf: Bool,
+  ends_its_last_line: Bool,
+  heading: Remarks,
+  first: Draft,
+  others: Drafts,
+  ending: Remarks,
+}
+
+fn spelled(phrase: Phrase) -> Text { phrase.map(piece => piece.text).join("") }
+
+fn Value.meaning(self) -> Text {
+  if self is :quoted(phrase) { "Q{spelled(phrase)}" } else { "Bare#1:a\\b" }
+}
+
+fn Value.written(self) -> Text {
+  if self is :bare { return @meaning() }
+  "\"" + @meaning().replace(`\`, `\\`).replace(`"`, `\"`) + "\""
+}
+
+fn Remark.content(self) -> Text {
+  if self is :comment(_, phrase) { "#{spelled(phrase)}" } else { "" }
+}
+
+fn Remark.written(self) -> Text {
+  (:blank(gap) | :comment(gap, _)) = self
+  Text(gap?.text else "") + @content()
+}
+
+// The rule that a draft stands for, worked out without the parser.
+fn Draft.rule(self, number: Int) -> Rule {
+  gap = @gap.text
+  var tests = List<Test>(), clauses = List<Text>()
+  for (field, value) in @checks {
+    key = match_key(value.meaning())
+    tests.push(match field {
+      :sender_contains => :sender_contains(key)
+      :sender_is => :sender_is(key)
+      :subject_contains => :subject_contains(key)
+      :subject_is => :subject_is(key)
+      :label_is => :has_label(key)
+    })
+
+    opener = if clauses.is_empty() { "if" } else { "and" }
+    clauses.push("{opener}{gap}{field.name.replace("_", gap)}{gap}{value.written()}")
+  }
+
+  var actions = @labels.map(label => "label{gap}{label.written()}")
+  if @folder is some(folder) { actions.push("file{gap}{folder.written()}") }
+  stops = @stops or (tests.is_empty() and actions.is_empty())
+  if stops { actions.push("stop") }
+  if not tests.is_empty() and not actions.is_empty() { clauses.push("then") }
+  if not actions.is_empty() { clauses.push(actions.join(",{gap}")) }
+
+  // A name can't hold a colon, and a line that starts with # is a comment.
+  start = spelled(@name).replace(":", "")
+  Rule {
+    name: "{start.trim_start_chars(ascii_set(" \t#"))}{number}",
+    wording: clauses.join(gap),
+    tests,
+    labels: @labels.map(label => match_key(label.meaning())),
+    folder: @folder.map(folder => folder.meaning()),
+    stops,
+    comments: @remarks.map(remark => remark.content()),
+  }
+}
+
+// A file as a person typed it, and what has to be kept of it.
+type Typed { text: Text, rules: Outline, heading: List<Text>, indent: Text }
+
+fn Sheet.typed(self) -> Typed {
+  var heading = @heading.map(remark => remark.written())
+  if not heading.is_empty() { heading.push("") }
+
+  // Above the first rule, a blank line would end the heading.
+  var drafts: List<Draft> = [@first]
+  drafts[0].remarks = @first.remarks.filter(remark => remark is :comment(_, _))
+  drafts.extend(@others)
+
+  var lines = copy heading, rules = Outline.new(), indents: List<Text> = [""], step: Text = "  "
+  for number, draft in drafts {
+    depth = Int(draft.depth) % indents.size
+    indents.truncate(depth + 1)
+    if depth == 1 { step = indents[1] }
+    var rule = draft.rule(number)
+
+    // At the very start of a file, a byte order mark isn't part of a name.
+    if number == 0 { rule.name = "First {rule.name}" }
+    margin = draft.margin.text
+    for remark in draft.remarks { lines.push(remark.written()) }
+    lines.push("{indents[depth]}{rule.name}{margin}:{margin}{rule.wording}{margin}")
+    indents.push(indents[depth] + draft.step.text)
+    rules.add(rule, depth)
+  }
+
+  for remark in @ending { lines.push(remark.written()) }
+  var text = @joined(lines)
+  if not @ends_its_last_line and not lines[lines.size - 1].is_empty() {
+    text = text.trim_suffix(@line_ending())
+  }
+
+  Typed { text, rules, heading, indent: step }
+}
+
+fn Sheet.line_ending(self) -> Str {
+  if @uses_crlf { "\r\n" } else { "\n" }
+}
+
+fn Sheet.joined(self, lines: [Text]) -> Text {
+  Text(if @has_mark { "\u{feff}" } else { "" }) + lines.join(@line_ending()) + @line_ending()
+}
+
+fn reordered(take rules: Outline, moves: Moves) -> Outline {
+  for (choice, direction) in moves {
+    if rules.moved(Int(choice) % rules.entries.size, direction) is some(moved) {
+      rules = moved.outline
+    }
+  }
+
+  rules
+}
+
+// Leaves out the comments, since those that reach the top of a file may join its heading.
+fn without_comments(rules: Outline) -> List<(Size, Rule)> {
+  rules.entries.map(entry => (entry.depth, Rule { ..entry.rule.value, comments: [] }))
+}
+
+test "a file is read as the rules that were typed" (sheet: Sheet) {
+  typed = sheet.typed()
+  expect rules_file.parse(typed.text).0 == typed.rules
+}
+
+test "a saved order has each rule once, in its own words and under its own comments" (
+  sheet: Sheet,
+  moves: Moves,
+) {
+  typed = sheet.typed()
+  (rules, layout) = rules_file.parse(typed.text)
+  wanted = reordered(typed.rules, moves)
+  var lines = copy typed.heading
+  for entry in wanted.entries {
+    indent = typed.indent.repeat(entry.depth)
+    for comment in entry.rule.comments {
+      lines.push(if comment == "" { "" } else { indent + comment })
+    }
+
+    lines.push("{indent}{entry.rule.name}: {entry.rule.wording}")
+  }
+
+  for remark in sheet.ending { lines.push(remark.content()) }
+
+  // One CR LF anywhere sets the line ending, and a name's own mark needs the file's before it.
+  expected = Sheet {
+    ..sheet,
+    uses_crlf: typed.text.contains("\r\n"),
+    has_mark: sheet.has_mark or lines[0].starts_with("\u{feff}"),
+  }
+
+  saved = rules_file.write(reordered(rules, moves), layout)
+  expect saved == expected.joined(lines)
+  expect without_comments(rules_file.parse(saved).0) == without_comments(wanted)
+}
+
+test "whatever is slipped into a file, if it's accepted then its rules survive a save" (
+  sheet: Sheet,
+  place: u16,
+  slip: Char,
+  moves: Moves,
+) {
+  var chars = sheet.typed().text.char_list(), text = ""
+  chars.insert(Int(place) % (chars.size + 1), each(slip, '\r', '\n', '\x0b', '\u{a0}', '\u{feff}'))
+  for char in chars { text.push_char(char) }
+  (rules, layout) = rules_file.parse(text) catch _ { return }
+  if rules.entries.is_empty() { return }
+
+  wanted = reordered(rules, moves)
+  saved = rules_file.write(wanted, layout)
+  expect without_comments(rules_file.parse(saved).0) == without_comments(wanted)
+}
