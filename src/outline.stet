@@ -2,6 +2,8 @@
 // one above it that's less deep.
 import ./rule { Rule }
 
+part proofs/outline
+
 pub data Entry { rule: Frozen<Rule>, depth: Size }
 
 pub type Outline { pub readonly entries: List<Entry> = [] }
@@ -11,6 +13,23 @@ pub spec fn skips_no_level(entries: [Entry]) -> Bool {
   every at in 0..entries.size {
     entries[at].depth <= if at == 0 { 0 } else { entries[at - 1].depth + 1 }
   }
+}
+
+// The rule at `inner` is nested under the one at `outer`, directly or not.
+pub spec fn encloses(entries: [Entry], outer: Int, inner: Int) -> Bool {
+  0 <= outer < inner < entries.size
+    and every between in outer + 1..inner + 1 { entries[between].depth > entries[outer].depth }
+}
+
+pub spec fn is_parent(entries: [Entry], outer: Int, inner: Int) -> Bool {
+  encloses(entries, outer, inner) and entries[inner].depth == entries[outer].depth + 1
+}
+
+// The rule at `lower` is the next one after `upper` that's directly under the same shared test.
+pub spec fn are_neighbors(entries: [Entry], upper: Int, lower: Int) -> Bool {
+  0 <= upper < lower < entries.size
+    and entries[lower].depth == entries[upper].depth
+    and every between in upper + 1..lower { entries[between].depth > entries[upper].depth }
 }
 
 pub fn Outline.new() -> Outline { Outline {} }
@@ -31,6 +50,13 @@ pub data Moved { outline: Outline, at: Size }
 
 pub spec fn rules_in(entries: [Entry]) -> [Frozen<Rule>] { entries.map(entry => entry.rule) }
 
+// Where the rule at `turn` ends up if those in `start..end` are lifted out and put back at `to`.
+pub spec fn landing(start: Int, end: Int, to: Int, turn: Int) -> Int {
+  if start <= turn < end { return to + (turn - start) }
+  among_others = if turn < start { turn } else { turn - (end - start) }
+  if among_others < to { among_others } else { among_others + (end - start) }
+}
+
 // Moves the rule at `at`, with those nested under it. Returns none if it has nowhere to go.
 pub fn Outline.moved(self, at: Size, direction: Direction) -> Moved? {
   require at < @entries.size
@@ -40,6 +66,42 @@ pub fn Outline.moved(self, at: Size, direction: Direction) -> Moved? {
     is_permutation(rules_in(moved.outline.entries), rules_in(@entries))
       and moved.at < moved.outline.entries.size
       and moved.outline.entries[moved.at].rule == @entries[at].rule
+  }
+
+  // A move is refused only if there's no neighbor to pass or to go under, or no test to leave.
+  claim (result is not none) == match direction {
+    :up | :inward => any above in 0..at { are_neighbors(@entries, above, at) }
+    :down => any below in 0..@entries.size { are_neighbors(@entries, at, below) }
+    :outward => @entries[at].depth > 0
+  }
+
+  // The rule goes exactly one step.
+  claim if result is some(moved) {
+    match direction {
+      :up => are_neighbors(@entries, moved.at, at)
+      :down => are_neighbors(moved.outline.entries, at, moved.at)
+      :inward => moved.at == at and moved.outline.entries[at].depth == @entries[at].depth + 1
+      :outward => every outer in 0..at {
+        if is_parent(@entries, outer, at) { are_neighbors(moved.outline.entries, outer, moved.at) }
+      }
+    }
+  }
+
+  // The rules that are nested under it go along, and all the others keep their order and depth.
+  claim if result is some(moved) {
+    every turn in 0..@entries.size {
+      now = landing(at, @branch_end(at), moved.at, turn)
+      levels = match direction {
+        :inward => 1
+        :outward => -1
+        :up | :down => 0
+      }
+
+      0 <= now < moved.outline.entries.size
+        and moved.outline.entries[now].rule == @entries[turn].rule
+        and moved.outline.entries[now].depth
+          == @entries[turn].depth + if at <= turn < @branch_end(at) { levels } else { 0 }
+    }
   }
 
   depth = @entries[at].depth
@@ -67,9 +129,59 @@ pub fn Outline.moved(self, at: Size, direction: Direction) -> Moved? {
   }
 }
 
+// No rule gains or loses a shared test, except that the moved rule and those under it gain their
+// neighbor's by going inward, or lose their parent's by going outward.
+pub proof fn a_move_keeps_the_nesting(
+  rules: Outline,
+  at: Size,
+  direction: Direction,
+  outer: Size,
+  inner: Size,
+) {
+  require at < rules.entries.size, outer < rules.entries.size, inner < rules.entries.size
+
+  claim if rules.moved(at, direction) is some(moved) {
+    end = rules.branch_end(at)
+    is_carried = inner == at or encloses(rules.entries, at, inner)
+    encloses(
+      moved.outline.entries,
+      landing(at, end, moved.at, outer),
+      landing(at, end, moved.at, inner),
+    )
+      == match direction {
+        :inward if is_carried and are_neighbors(rules.entries, outer, at) => true
+        :outward if is_carried and is_parent(rules.entries, outer, at) => false
+        else => encloses(rules.entries, outer, inner)
+      }
+  }
+
+  moved = rules.moved(at, direction) else return
+  before = rules.entries
+  now = moved.outline.entries
+  stop = rules.branch_end(at)
+  size = stop - at
+  prove (inner == at or encloses(before, at, inner)) == (at <= inner < stop)
+  prove now.size == before.size
+  prove every turn in 0..now.size {
+    landing(at, stop, moved.at, landing(moved.at, moved.at + size, at, turn)) == turn
+  }
+
+  match direction {
+    :up => swap_keeps_nesting(before, now, moved.at, at, stop, outer, inner)
+    :down => swap_keeps_nesting(before, now, at, stop, moved.at + size, outer, inner)
+    :inward => nesting_adds_a_test(before, now, at, stop, outer, inner)
+    :outward => leaving_drops_a_test(before, now, at, stop, moved.at + size, outer, inner)
+  }
+}
+
 // The rule that the one at `at` is directly nested under.
 pub fn Outline.parent(self, at: Size) -> Size? {
   require at < @entries.size
+
+  claim match result {
+    some(outer) => is_parent(@entries, outer, at)
+    none => @entries[at].depth == 0
+  }
 
   @entries[..at].find_last_where(entry => entry.depth < @entries[at].depth)
 }

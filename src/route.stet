@@ -1,6 +1,6 @@
 // Replays one message through the rules.
 import ./message { Message }
-import ./outline { Entry }
+import ./outline { Entry, encloses }
 import ./rule { Rule, Test }
 
 // Where a message stays if no rule files it.
@@ -14,12 +14,6 @@ pub data Route {
   stopped_by: Size?,
   filed_by: Size?,
   folder: Text,
-}
-
-// The rule at `inner` is nested under the one at `outer`, directly or not.
-pub spec fn encloses(entries: [Entry], outer: Int, inner: Int) -> Bool {
-  0 <= outer < inner < entries.size
-    and every between in outer + 1..inner + 1 { entries[between].depth > entries[outer].depth }
 }
 
 pub spec fn is_added_before(entries: [Entry], matched: [Bool], turn: Int, label: Text) -> Bool {
