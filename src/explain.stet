@@ -59,7 +59,7 @@ pub fn about_message(replay: Replay, index: Size) -> List<Line> {
     if taken.matched[turn] {
       lines.push(about_match(replay, taken, turn))
     } else {
-      for late in late_labels.needs_of(replay.outline, turn).late_for(sample, taken) {
+      for late in late_labels.find(replay.outline, turn, sample, taken) {
         adder = name(replay, late.added_by)
         text = "✗ {name(replay, turn)}: label {late.label} comes later, from {adder}"
         lines.push(Line { text, tone: :theft })

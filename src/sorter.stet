@@ -23,6 +23,10 @@ pub type Replay {
   claim every turn in 0..@tallies.size {
     @tallies[turn] == report.tally(@outline.entries, @routes, turn)
   }
+  claim @late.size == @outline.entries.size
+  claim every turn in 0..@late.size {
+    @late[turn] == late_labels.count(@outline, @messages, @routes, turn)
+  }
 
 pub fn Replay.new(take outline: Outline, take messages: List<Frozen<Message>>) -> Replay {
   claim result.outline == outline and result.messages == messages
