@@ -1,4 +1,5 @@
 // Compares the sorter with a slow model that walks a tree of rules, and really stops at a stop.
+import ./explain
 import ./message { Message }
 import ./outline { Direction }
 import ./rules_file
@@ -28,19 +29,23 @@ type Walk {
   fired: List<Text> = [],
   // Pairs of a thief and its victim.
   thefts: List<(Text, Text)> = [],
+  // The first rule that added each label.
+  adders: Map<Word, Text> = Map(),
+}
+
+fn Check.passes(self, sample: Sample, labels: [Word]) -> Bool {
+  match self {
+    :sender(word) => sample.sender == word
+    :subject(word) => sample.subject == word
+    :label(word) => labels.has(word)
+  }
 }
 
 fn Walk.visit(edit self, nodes: [Node], sample: Sample) {
   for node in nodes {
     if @obeys_stops and @stopper is not none { return }
     draft = node.draft
-    passes = draft.checks.all(check => match check {
-      :sender(word) => sample.sender == word
-      :subject(word) => sample.subject == word
-      :label(word) => @labels.has(word)
-    })
-
-    if not passes { continue }
+    if not draft.checks.all(check => check.passes(sample, @labels)) { continue }
 
     if @stopper is some(thief) { @thefts.push((thief, node.name)) }
     if draft.folder is not none and @filer is some(thief) {
@@ -49,7 +54,11 @@ fn Walk.visit(edit self, nodes: [Node], sample: Sample) {
 
     did_file = draft.folder is not none and @filer is none and @stopper is none
     if did_file and draft.folder is some(word) { (@folder, @filer) = (word.name, node.name) }
-    if draft.label is some(word) { @labels.push(word) }
+    if draft.label is some(word) and not @labels.has(word) {
+      @labels.push(word)
+      @adders[word] = node.name
+    }
+
     if draft.stops and @stopper is none { @stopper = node.name }
     if did_file or draft.folder is none or draft.stops or draft.label is not none {
       @fired.push(node.name)
@@ -57,6 +66,52 @@ fn Walk.visit(edit self, nodes: [Node], sample: Sample) {
 
     @visit(node.children, sample)
   }
+}
+
+// A rule, a label that came too late for it, and the rule that added that label.
+type Late = (Text, Text, Text)
+
+// Goes over the tree again, knowing every label that the message got. `had_turn` lists the rules so
+// far, and `missed` the labels that came too late for the shared tests above `nodes`.
+fn Walk.late(
+  self,
+  nodes: [Node],
+  sample: Sample,
+  missed: [Word],
+  edit had_turn: List<Text>,
+) -> List<Late> {
+  var late = List<Late>()
+  for node in nodes {
+    var missing = copy missed
+    for check in node.draft.checks {
+      if check is :label(word) and @labels.has(word) and not had_turn.has(@adders[word]) {
+        _ = missing.push_unique(word)
+      }
+    }
+
+    had_turn.push(node.name)
+    below = @late(node.children, sample, missing, edit had_turn)
+    if node.draft.checks.all(check => check.passes(sample, @labels)) {
+      for word in missing { late.push((node.name, word.name, @adders[word])) }
+      late.append(below)
+    }
+  }
+
+  late
+}
+
+// What the model expects of one sample.
+type Fate { folder: Text, fired: List<Text>, thefts: List<(Text, Text)>, late: List<Late> }
+
+fn fates(tree: [Node]) -> List<Fate> {
+  samples.map(sample => {
+    var real = Walk { obeys_stops: true }, unstopped = Walk { obeys_stops: false }
+    real.visit(tree, sample)
+    unstopped.visit(tree, sample)
+    var had_turn = List<Text>()
+    late = unstopped.late(tree, sample, [], edit had_turn)
+    Fate { folder: real.folder, fired: real.fired, thefts: unstopped.thefts, late }
+  })
 }
 
 fn add_node(edit nodes: List<Node>, take node: Node, depth: Int) {
@@ -91,37 +146,56 @@ fn written(drafts: [Draft]) -> Text {
   text
 }
 
-fn expect_agreement(desk: Sorter, drafts: [Draft]) {
-  entries = desk.current.outline.entries
+fn start(drafts: [Draft]) -> Sorter {
+  messages =
+    samples.map(sample => Message.new("{sample.sender.name}@x.example", sample.subject.name))
+  Sorter.new(rules_file.parse(written(drafts)).0, messages)
+}
+
+fn tree_of(desk: Sorter, drafts: [Draft]) -> List<Node> {
   var tree = List<Node>()
-  for entry in entries {
+  for entry in desk.current.outline.entries {
     number = entry.rule.name.to_int() else panic("the rules are named by number")
     add_node(edit tree, Node { name: entry.rule.name, draft: drafts[number] }, entry.depth)
   }
 
-  var fired = List<Text>(), thefts = Set<(Text, Text, Int)>()
-  for index, sample in samples {
-    var real = Walk { obeys_stops: true }, unstopped = Walk { obeys_stops: false }
-    real.visit(tree, sample)
-    unstopped.visit(tree, sample)
-    expect desk.current.routes[index].folder == real.folder
-    fired.extend(real.fired)
-    for (thief, victim) in unstopped.thefts { _ = thefts.add((thief, victim, index)) }
+  tree
+}
+
+fn expect_agreement(desk: Sorter, drafts: [Draft]) {
+  entries = desk.current.outline.entries
+  var fired = List<Text>(), thefts = Set<(Text, Text, Int)>(), late = Map<Late, Int>()
+  for index, fate in fates(tree_of(desk, drafts)) {
+    expect desk.current.routes[index].folder == fate.folder
+    fired.extend(fate.fired)
+    for (thief, victim) in fate.thefts { _ = thefts.add((thief, victim, index)) }
+    for each in fate.late { late.increment(each) }
+
+    told = explain.about_message(desk.current.value, index).map(line => line.text)
+    expect told.filter(line => line.contains("comes later")).sorted()
+      == fate.late
+        .map(((rule, label, by)) => "✗ {rule}: label {label} comes later, from {by}")
+        .sorted()
   }
 
-  var reported = Set<(Text, Text, Int)>()
+  var reported = Set<(Text, Text, Int)>(), reported_late = Map<Late, Int>()
   for turn, tally in desk.current.tallies {
     name = entries[turn].rule.name
     expect tally.fired == fired.count(each => each == name)
     for thief, indexes in tally.stolen_by {
       for index in indexes { expect reported.add((entries[thief].rule.name, name, index)) }
     }
+
+    for found, count in desk.current.late[turn] {
+      reported_late[(name, found.label, entries[found.added_by].rule.name)] = count
+    }
   }
 
   expect reported == thefts
+  expect reported_late == late
 }
 
-test "folders, counts and thefts agree with the model after any moves" (
+test "folders, counts, thefts and late labels agree with the model after any moves" (
   first: Draft,
   others: List<Draft>,
   steps: List<Step>,
@@ -129,9 +203,7 @@ test "folders, counts and thefts agree with the model after any moves" (
   var drafts: List<Draft> = [first]
   drafts.extend(others.first_items(11))
   for edit draft in drafts { draft.checks.truncate(draft.checks.size % 3) }
-  messages =
-    samples.map(sample => Message.new("{sample.sender.name}@x.example", sample.subject.name))
-  var desk = Sorter.new(rules_file.parse(written(drafts)).0, messages)
+  var desk = start(drafts)
   expect_agreement(desk, drafts)
 
   for step in steps.first_items(20) {
@@ -147,4 +219,19 @@ test "folders, counts and thefts agree with the model after any moves" (
 
     expect_agreement(desk, drafts)
   }
+}
+
+// Drawn rules seldom nest this deep with tests that a sample can pass.
+test "late labels agree with the model for every chain of four nested tests" {
+  options: List<List<Check>> = [[], [:subject(:red)], [:label(:red)], [:label(:blue)]]
+  var drafts = List<Draft>()
+  for depth in 0..4 {
+    checks = options[each(0..4)]
+    drafts.push(Draft { checks, label: none, folder: none, stops: false, depth: u8(depth) })
+  }
+
+  tag = Draft { checks: [:sender(:red)], label: :red, folder: none, stops: false, depth: 0 }
+  drafts.push(tag)
+  drafts.insert(each(0, 5), Draft { ..tag, checks: [], label: :blue })
+  expect_agreement(start(drafts), drafts)
 }
