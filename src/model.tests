@@ -3,6 +3,7 @@ import ./explain
 import ./message { Message }
 import ./outline { Direction }
 import ./rules_file
+import ./screen { Screen, down, home }
 import ./sorter { Sorter }
 
 // There are few words, so that rules often compete.
@@ -146,6 +147,14 @@ fn written(drafts: [Draft]) -> Text {
   text
 }
 
+// Long lists of checks would hardly ever pass.
+fn trimmed(first: Draft, others: [Draft]) -> List<Draft> {
+  var drafts: List<Draft> = [first]
+  drafts.extend(others.first_items(11))
+  for edit draft in drafts { draft.checks.truncate(draft.checks.size % 3) }
+  drafts
+}
+
 fn start(drafts: [Draft]) -> Sorter {
   messages =
     samples.map(sample => Message.new("{sample.sender.name}@x.example", sample.subject.name))
@@ -200,9 +209,7 @@ test "folders, counts, thefts and late labels agree with the model after any mov
   others: List<Draft>,
   steps: List<Step>,
 ) {
-  var drafts: List<Draft> = [first]
-  drafts.extend(others.first_items(11))
-  for edit draft in drafts { draft.checks.truncate(draft.checks.size % 3) }
+  drafts = trimmed(first, others)
   var desk = start(drafts)
   expect_agreement(desk, drafts)
 
@@ -234,4 +241,153 @@ test "late labels agree with the model for every chain of four nested tests" {
   drafts.push(tag)
   drafts.insert(each(0, 5), Draft { ..tag, checks: [], label: :blue })
   expect_agreement(start(drafts), drafts)
+}
+
+// Returns false if the rule has nowhere to go.
+fn move_in(edit nodes: List<Node>, name: Str, direction: Direction) -> Bool {
+  if nodes.find_where(node => node.name == name) is some(at) {
+    match direction {
+      :up if at > 0 => nodes.swap(at - 1, at)
+      :down if at + 1 < nodes.size => nodes.swap(at, at + 1)
+      :inward if at > 0 => {
+        node = nodes.remove(at)
+        nodes[at - 1].children.push(node)
+      }
+      else => return false
+    }
+
+    return true
+  }
+
+  for at in 0..nodes.size {
+    if direction is :outward
+        and nodes[at].children.find_where(node => node.name == name) is some(child) {
+      node = nodes[at].children.remove(child)
+      nodes.insert(at + 1, node)
+      return true
+    }
+
+    if move_in(edit nodes[at].children, name, direction) { return true }
+  }
+
+  false
+}
+
+fn indented_names(nodes: [Node]) -> List<Text> {
+  nodes.flat_map(node => [node.name] + indented_names(node.children).map(name => "  {name}"))
+}
+
+// What the user should see, kept without looking at the program.
+type Expected { tree: List<Node>, before_move: List<Node>, pins: List<Bool> }
+
+fn Expected.rule_rows(self) -> List<Text> {
+  all = fates(@tree)
+  indented_names(@tree).map(indented => {
+    name = indented.trim()
+    fires = all.count(fate => fate.fired.has(name))
+    steals = all.count(fate => fate.thefts.any(((thief, _)) => thief == name))
+    loses = all.count(fate => fate.thefts.any(((_, victim)) => victim == name))
+    "{indented}|{number_or(fires, "unused")}|{number_or(steals, "")}|{number_or(loses, "")}"
+  })
+}
+
+fn number_or(count: Int, zero: Str) -> Text {
+  if count == 0 { zero } else { "{count}" }
+}
+
+fn Expected.message_rows(self) -> List<Text> {
+  (before, now) = (fates(@before_move), fates(@tree))
+  List.filled_by(samples.size, index => {
+    (was, fate) = (before[index].folder, now[index])
+    route: Text = if fate.fired.is_empty() { "(no rule)" } else { fate.fired.join(" › ") }
+    folder = if fate.folder == was { was } else { "{fate.folder} ← {was}" }
+    "{if @pins[index] { "●" } else { "" }}|{samples[index].subject.name}|{route}|{folder}"
+  })
+}
+
+// The lines that the confirmation should have, before the order becomes `proposed`.
+fn Expected.at_stake(self, proposed: [Node]) -> List<Text> {
+  var lines = List<Text>()
+  (before, after) = (fates(@tree), fates(proposed))
+  for index, sample in samples {
+    if @pins[index] and before[index].folder != after[index].folder {
+      lines.push("{sample.subject.name} {before[index].folder} → {after[index].folder}")
+    }
+  }
+
+  lines
+}
+
+table key_for(direction: Direction) -> Str {
+  :up      => "K"
+  :down    => "J"
+  :inward  => "L"
+  :outward => "H"
+}
+
+fn Expected.move(edit self, edit shown: Screen, choice: u8, direction: Direction, agrees: Bool) {
+  names = indented_names(@tree)
+  row = Int(choice) % names.size
+  var proposed = copy @tree
+  can_move = move_in(edit proposed, names[row].trim(), direction)
+  asked = shown.press(home + down.repeat(row) + key_for(direction))
+    .lines()
+    .filter_map(line => line.split_text("│").first_where(cell => cell.contains("→")))
+    .map(cell => Text(cell.trim()))
+  expect asked == @at_stake(proposed)
+
+  if not asked.is_empty() {
+    _ = shown.press(if agrees { "y" } else { "n" })
+  }
+
+  if can_move and (asked.is_empty() or agrees) { @before_move = replace(edit @tree, proposed) }
+}
+
+// The focus stays in the list of rules between steps.
+fn expect_screens(drafts: [Draft], pins: [Bool; 4], steps: [Step]) {
+  var shown = Screen.new(start(drafts), (160, 36))
+  tree = tree_of(shown.state.desk, drafts)
+  var expected = Expected { tree, before_move: tree, pins: List.filled(samples.size, false) }
+  first_pins = [u8(0), 1, 2, 3].filter(index => pins[index]).map(index => Step.pin(index))
+  for step in first_pins + steps {
+    match step {
+      :pin(choice) => {
+        index = Int(choice) % samples.size
+        _ = shown.press("\t{home}{down.repeat(index)}\tp")
+        expected.pins[index] = not expected.pins[index]
+      }
+      :move(choice, direction) => expected.move(edit shown, choice, direction, agrees: false)
+      :move_and_confirm(choice, direction) =>
+        expected.move(edit shown, choice, direction, agrees: true)
+    }
+
+    expect shown.rule_rows() == expected.rule_rows()
+    expect shown.message_rows() == expected.message_rows()
+  }
+}
+
+test "both lists and the confirmation show what the model does, after any keys" (
+  first: Draft,
+  others: List<Draft>,
+  pins: [Bool; 4],
+  steps: List<Step>,
+) {
+  expect_screens(trimmed(first, others), pins, steps.first_items(8))
+}
+
+// Drawn moves seldom refile several pinned messages at once.
+test "the screen agrees with the model for each move among rules that compete, with all pinned" {
+  filer = Draft { checks: [], label: none, folder: :red, stops: false, depth: 0 }
+  drafts = [
+    Draft { ..filer, checks: [:sender(:red)] },
+    Draft { ..filer, checks: [:label(:red)], folder: :blue, stops: true },
+    Draft { ..filer, checks: [:subject(:red)], folder: none, label: :red },
+    Draft { ..filer, folder: :blue, depth: 1 },
+    Draft { ..filer, checks: [:sender(:blue)], stops: true },
+  ]
+  (choice, direction) = (u8(each(0..5)), each(Direction.all))
+  expect_screens(drafts, [true; 4], [
+    :move(choice, direction),
+    :move_and_confirm(choice, direction),
+  ])
 }
