@@ -58,6 +58,12 @@ pub spec fn steals(entries: [Entry], taken: Route, thief: Int, victim: Int) -> B
       or (taken.filed_by == thief and entries[victim].rule.folder is not none))
 }
 
+// Which of the first `end` messages the thief took from the victim, in order.
+pub spec fn stolen(entries: [Entry], routes: [Route], thief: Int, victim: Int, end: Int) -> [Int] {
+  range_list(0, end)
+    .filter(index => index < routes.size and steals(entries, routes[index], thief, victim))
+}
+
 pub fn tally(entries: [Entry], routes: [Route], turn: Size) -> Tally {
   require turn < entries.size
 
@@ -66,10 +72,20 @@ pub fn tally(entries: [Entry], routes: [Route], turn: Size) -> Tally {
     result.stolen_by.has(thief) == any taken in routes { steals(entries, taken, thief, turn) }
   }
 
+  claim every thief: Size {
+    (result.stolen_by.get(thief) else []) == stolen(entries, routes, thief, turn, routes.size)
+  }
+
+  claim result.is_unused() == every taken in routes { not fires(entries, taken, turn) }
+
   var stolen_by = Map<Size, List<Size>>()
   for index, taken in routes {
     invariant every thief: Size {
       stolen_by.has(thief) == any done in routes[..index] { steals(entries, done, thief, turn) }
+    }
+
+    invariant every thief: Size {
+      (stolen_by.get(thief) else []) == stolen(entries, routes, thief, turn, index)
     }
 
     filed_by = filer(entries, taken, turn)

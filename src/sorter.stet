@@ -74,6 +74,10 @@ spec fn is_reordering(a: Replay, b: Replay) -> Bool {
 }
 
 pub fn Sorter.new(take rules: Outline, take messages: List<Message>) -> Sorter {
+  claim result.current.outline == rules
+  claim result.current.messages.map(sample => sample.value) == messages
+  claim result.previous == result.current and result.pins.is_empty() and result.pending is none
+
   current = Frozen.of(Replay.new(rules, messages.map(sample => Frozen.of(sample))))
   Sorter { current, previous: current }
 }
@@ -83,17 +87,22 @@ pub fn Sorter.toggle_pin(edit self, index: Size) {
     @pins.has(other) == ((old self).pins.has(other) != (other == index))
   }
 
+  claim @current == (old self).current
+
   if @pins.has(index) { _ = @pins.swap_remove(index) } else { _ = @pins.add(index) }
 }
 
 pub fn Sorter.move(edit self, at: Size, direction: Direction) -> Outcome {
   require at < @current.outline.entries.size
 
-  claim if result is :moved(_) {
+  claim if result is :moved(now_at) {
     (old self).current.outline.moved(at, direction) is some(moved)
       and @current.outline == moved.outline
+      and now_at == moved.at
+      and @previous == (old self).current
+      and @pending is none
   } else {
-    @current == (old self).current
+    @current == (old self).current and @previous == (old self).previous
   }
 
   // A possible move is held back only if it would refile a pinned message.
@@ -103,6 +112,7 @@ pub fn Sorter.move(edit self, at: Size, direction: Direction) -> Outcome {
       and @pending is some(proposal)
       and (old self).current.outline.moved(at, direction) is some(moved)
       and proposal.replay.outline == moved.outline
+      and proposal.at == moved.at
   }
 
   moved = @current.outline.moved(at, direction) else return :nowhere_to_go
@@ -130,7 +140,9 @@ pub fn Sorter.pins_at_stake(self) -> List<Size> {
 pub fn Sorter.confirm(edit self) -> Outcome {
   claim @pending is none
   claim match (old self).pending {
-    some(proposal) => @current == proposal.replay and result == :moved(proposal.at)
+    some(proposal) => @current == proposal.replay
+      and result == :moved(proposal.at)
+      and @previous == (old self).current
     none => @current == (old self).current
   }
 
