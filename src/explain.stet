@@ -28,21 +28,59 @@ pub fn short_route(replay: Replay, index: Size) -> Text {
   if names.is_empty() { "(no rule)" } else { names.join(" › ") }
 }
 
-// How many of the samples the rule at `turn` took from later rules.
-pub fn stolen_count(replay: Replay, turn: Size) -> Size {
-  var stolen = Set<Size>()
-  for tally in replay.tallies {
-    if tally.stolen_by.get(turn) is some(indexes) { stolen.extend(indexes) }
+// The samples that the rule at `turn` took from later rules.
+pub fn stolen(replay: Replay, turn: Size) -> Set<Size> {
+  claim every index: Size {
+    result.has(index)
+      == any victim in 0..replay.tallies.size { is_theft(replay, index, turn, victim) }
   }
 
-  stolen.size
+  var taken = Set<Size>()
+  for done, tally in replay.tallies {
+    invariant every index: Size {
+      taken.has(index) == any victim in 0..done { is_theft(replay, index, turn, victim) }
+    }
+
+    prove every index: Size {
+      (tally.stolen_by.get(turn) else []).has(index) == is_theft(replay, index, turn, done)
+    }
+
+    if tally.stolen_by.get(turn) is some(indexes) { taken.extend(indexes) }
+  }
+
+  taken
 }
 
-// How many of the samples earlier rules took from the rule at `turn`.
-pub fn lost_count(replay: Replay, turn: Size) -> Size {
-  var lost = Set<Size>()
-  for _, indexes in replay.tallies[turn].stolen_by { lost.extend(indexes) }
-  lost.size
+// The samples that earlier rules took from the rule at `turn`.
+pub fn lost(replay: Replay, turn: Size) -> Set<Size> {
+  claim every index: Size {
+    result.has(index) == any thief in 0..turn { is_theft(replay, index, thief, turn) }
+  }
+
+  stolen_by = replay.tallies[turn].stolen_by
+  prove every thief: Size {
+    every index: Size {
+      (stolen_by.get(thief) else []).has(index) == is_theft(replay, index, thief, turn)
+    }
+  }
+
+  var taken = Set<Size>()
+  for _, indexes in stolen_by {
+    invariant every index: Size {
+      taken.has(index) == any thief in 0..turn {
+        not _rest.has(thief) and is_theft(replay, index, thief, turn)
+      }
+    }
+
+    taken.extend(indexes)
+  }
+
+  taken
+}
+
+pub spec fn is_theft(replay: Replay, index: Size, thief: Int, victim: Int) -> Bool {
+  index < replay.routes.size
+    and report.steals(replay.outline.entries, replay.routes[index], thief, victim)
 }
 
 // Every turn that matters to one message, and the folder that it ends in.
@@ -86,11 +124,11 @@ fn about_match(replay: Replay, taken: Route, turn: Size) -> Line {
   done: Text = if deeds.is_empty() { "passes the test" } else { deeds.join(", ") }
   first = thief else return Line { text: "✓ {rule.name}: {done}" }
 
-  lost = "already filed by {name(replay, first)}"
+  too_late = "already filed by {name(replay, first)}"
   text = if report.fires(entries, taken, turn) {
-    "✓ {rule.name}: {done} ({lost})"
+    "✓ {rule.name}: {done} ({too_late})"
   } else {
-    "✗ {rule.name}: {lost}"
+    "✗ {rule.name}: {too_late}"
   }
 
   Line { text, tone: :theft }
@@ -160,8 +198,8 @@ pub fn about_all(replay: Replay) -> List<Line> {
     }
 
     for thief in tally.stolen_by.keys().sorted() {
-      stolen = examples(replay, tally.stolen_by[thief])
-      thefts.push(Line { text: "{name(replay, thief)} steals from {name(replay, turn)}: {stolen}" })
+      which = examples(replay, tally.stolen_by[thief])
+      thefts.push(Line { text: "{name(replay, thief)} steals from {name(replay, turn)}: {which}" })
     }
   }
 

@@ -47,7 +47,7 @@ test "a rule's details name its thieves and its victims" {
 }
 
 test "a message that's stolen twice is counted once" {
-  expect stolen_count(sample_replay(), 3) == 2 and lost_count(sample_replay(), 7) == 3
+  expect stolen(sample_replay(), 3).size == 2 and lost(sample_replay(), 7).size == 3
 }
 
 test "the report gives every unused rule with its cause, and every theft" {

@@ -23,6 +23,13 @@ pub type Replay {
   claim every turn in 0..@tallies.size {
     @tallies[turn] == report.tally(@outline.entries, @routes, turn)
   }
+  // This follows from the claim above, but a proof can use it without knowing that `tally` returns.
+  claim every victim in 0..@tallies.size {
+    every thief: Size {
+      (@tallies[victim].stolen_by.get(thief) else [])
+        == report.stolen(@outline.entries, @routes, thief, victim, @routes.size)
+    }
+  }
   claim @late.size == @outline.entries.size
   claim every turn in 0..@late.size {
     @late[turn] == late_labels.count(@outline, @messages, @routes, turn)

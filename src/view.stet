@@ -164,8 +164,8 @@ fn rule_cell(state: App, turn: Size, column: Size) {
     0 => ui.label("  ".repeat(entry.depth) + entry.rule.name)
     1 if tally.is_unused() => ui.label("unused", style: warning, align: :right)
     1 => count_cell(tally.fired)
-    2 => count_cell(explain.stolen_count(replay, turn))
-    else => count_cell(explain.lost_count(replay, turn))
+    2 => count_cell(explain.stolen(replay, turn).size)
+    else => count_cell(explain.lost(replay, turn).size)
   }
 }
 
