@@ -16,6 +16,18 @@ import ./rules_file { Layout }
 import ./sorter { Sorter }
 import ./view
 
+// Nothing is written unless the user has quit, and the limits in package.stet allow only the rules.
+claim before Snapshot.replace_if_unchanged(_, _, _) { last run_on_screen returned :quit }
+
+claim never uses files except [
+  io.read,
+  io.stat,
+  io.list,
+  io.reader,
+  io.Reader.each_line,
+  Snapshot.replace_if_unchanged,
+]
+
 // Shows where your mail rules file some sample messages, and lets you reorder the rules.
 data Options {
   rules: cli.File,    // the rules, one on each line
@@ -49,6 +61,18 @@ fn load_rules(path: Path) -> Loaded {
 // Only a quit saves, since an interrupted user may be halfway through an experiment. A new order
 // that isn't saved is printed, so that the work isn't lost.
 fn keep_order(path: Path, loaded: Loaded, rules: Outline, ending: ui.Ending) {
+  // What's saved is the given order, and only over the file as it was read.
+  claim before Snapshot.replace_if_unchanged(seen, _, saved) {
+    seen.bytes == loaded.snapshot.bytes and saved == rules_file.write(rules, loaded.layout).bytes
+  }
+
+  // A new order is always saved on quitting, or else that's reported as a failure.
+  claim if succeeds and ending is :quit and rules != loaded.rules {
+    Snapshot.replace_if_unchanged returned _
+  }
+
+  claim if rules == loaded.rules { Snapshot.replace_if_unchanged never called }
+
   if rules == loaded.rules { return }
   text = rules_file.write(rules, loaded.layout)
   if ending is :interrupted {

@@ -75,7 +75,17 @@ pub type Sorter {
   }
   claim every method except [toggle_pin] { @pins == (old self).pins }
 
-spec fn is_reordering(a: Replay, b: Replay) -> Bool {
+// Each message that was pinned is in the folder that it was in.
+pub spec fn keeps_pinned(before: Sorter, after: Sorter) -> Bool {
+  after.current.routes.size == before.current.routes.size
+    and every index in 0..before.current.routes.size {
+      if before.pins.has(index) {
+        after.current.routes[index].folder == before.current.routes[index].folder
+      }
+    }
+}
+
+pub spec fn is_reordering(a: Replay, b: Replay) -> Bool {
   a.messages == b.messages
     and is_permutation(rules_in(a.outline.entries), rules_in(b.outline.entries))
 }

@@ -4,7 +4,7 @@ import extra/tui { Style }
 import ./app { App, Popup }
 import ./explain { Line, Tone }
 import ./outline { Direction }
-import ./sorter { Proposal }
+import ./sorter { Proposal, is_reordering, keeps_pinned }
 
 const rule_columns = [
   ui.TableColumn { title: "Rule" },
@@ -54,6 +54,14 @@ table MoveKey | direction: Direction | letter: Char | arrow: tui.Key {
 
 // This runs again after every key, so change the state only inside a handler.
 pub fn show(edit state: App) {
+  // No key but y changes the folder of a pinned message.
+  claim if not ui.is_pressed(key: :char('y')) returned true {
+    keeps_pinned(old state.desk, state.desk)
+  }
+
+  // No key loses, repeats or changes a rule or a sample.
+  claim is_reordering(state.desk.current.value, (old state).desk.current.value)
+
   ui.row(height: :fill, () => {
     rule_list(edit state)
     details_pane(state)
