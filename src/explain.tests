@@ -74,3 +74,12 @@ test "the report gives every unused rule with its cause, and every theft" {
     "Halt steals from Rest: “Monthly invoice”",
   ]
 }
+
+test "what's missing is said in words" {
+  replay =
+    Replay.new(rules_file.parse("Odd: if subject is odd").0, [Frozen.of(Message.new("", ""))])
+  expect texts(about_message(replay, 0)) == ["(no subject)", "(no sender)", "Stays in Inbox"]
+  expect texts(about_rule(replay, 0))
+    == ["Odd", "if subject is odd", "Unused on these samples", "No sample passes its tests"]
+  expect texts(about_all(replay)).last_items(2) == ["Stolen messages", "None"]
+}

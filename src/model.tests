@@ -202,6 +202,34 @@ fn expect_agreement(desk: Sorter, drafts: [Draft]) {
 
   expect reported == thefts
   expect reported_late == late
+  expect_report(desk, tree_of(desk, drafts))
+}
+
+// The report and each rule's details name the unused rules, the thieves and the right messages.
+fn expect_report(desk: Sorter, tree: [Node]) {
+  all = fates(tree)
+  names = indented_names(tree).map(name => Text(name.trim()))
+  var unused = List<Text>(), thefts = List<Text>()
+  for turn, victim in names {
+    var blamed = List<Text>()
+    for thief in names {
+      taken = [0, 1, 2, 3].filter(index => all[index].thefts.has((thief, victim)))
+      first = taken.first() else continue
+      more: Text = if taken.size == 1 { "" } else { " and {taken.size - 1} more" }
+      blamed.push("Intercepted by {thief}: “{samples[first].subject.name}”{more}")
+      thefts.push("{thief} steals from {victim}: “{samples[first].subject.name}”{more}")
+    }
+
+    is_unused = not all.any(fate => fate.fired.has(victim))
+    if is_unused { unused.append([victim] + blamed.map(line => "  {line}")) }
+    details = explain.about_rule(desk.current.value, turn).map(line => line.text)
+    expect details.has("Unused on these samples") == is_unused
+    expect details.filter(line => line.starts_with("Intercepted")) == blamed
+  }
+
+  lines = explain.about_all(desk.current.value).map(line => line.text)
+  expect lines.filter(line => names.has(line) or line.starts_with("  Intercepted")) == unused
+  expect lines.filter(line => line.contains("steals from")) == thefts
 }
 
 test "folders, counts, thefts and late labels agree with the model after any moves" (
