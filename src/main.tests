@@ -37,6 +37,14 @@ test "q saves the final order" {
   expect main() == 0 and Fs.files["rules"] == concat([bills, news])
 }
 
+test "a save keeps the file's heading, ending, indentation and line endings" {
+  run_as_written()
+  Fs.files["rules"] = concat(["# Top\r\n\r\nA: stop\r\n\tB: stop\r\nC: stop\r\n# End\r\n"])
+  Stdin.after(1s, "Jq")
+  expect main() == 0
+  expect Fs.files["rules"] == "# Top\r\n\r\nC: stop\r\nA: stop\r\n\tB: stop\r\n# End\r\n"
+}
+
 test "a file whose order ends up the same isn't rewritten" {
   run_as_written()
   Fs.files["rules"] = concat(["A  :  stop\nB:stop"])

@@ -130,6 +130,32 @@ test "the details follow the selected rule or message" {
   expect screen_after("\t{down}").contains("✓ News: file News, stop")
 }
 
+test "the details, the report and a new pin are about the order after a move" {
+  expect screen_after("JJ").contains("if subject contains monthly")
+  expect screen_after("{end}K\t{end}").contains("Filed in Bills")
+  expect screen_after("{end}K\t{end}p").contains("before it leaves Bills.")
+  expect not screen_after("r").contains("News steals from Bills")
+  expect screen_after("{end}Kr").contains("News steals from Bills")
+}
+
+test "Shift and an arrow do what the letter does" {
+  (letter, arrow) = each(("K", "A"), ("J", "B"), ("L", "C"), ("H", "D"))
+  keys = if letter == "H" { down + down } else { Text(down) }
+  shown = screen_after(keys + letter)
+  expect shown.contains("Moved") and screen_after("{keys}\x1b[1;2{arrow}") == shown
+}
+
+test "only a route or a folder that the last move changed stands out" {
+  var screen = start()
+  screen.session.send_keys("{end}K")
+  frame = screen.session.render((edit provider) => with ui.View = edit provider {
+    show(edit screen.state)
+  })
+
+  marked = frame.runs().flat_map(runs => runs.filter(run => run.style == changed))
+  expect marked.map(run => Text(run.text.trim())) == ["Tag › Acme › Bills", "Bills ← Inbox"]
+}
+
 test "Enter shows the selected rule's or message's details in full" {
   (keys, detail) = each((down, "Intercepted by News"), ("\t{down}", "✓ News: file News, stop"))
   shown = screen_after("{keys}\r")
