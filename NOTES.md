@@ -29,16 +29,17 @@
 - To find whom a stop intercepted, the message is run on as if no rule stopped it. So a stop is
   blamed for a rule that only lacked a label from another stopped rule. Only the first stop is blamed.
 - A rule that misses a message only because a label is added after its test is told so, with the
-  name of the rule that adds it.
+  name of the first rule that adds it. Stops are ignored here too, so one may still be in the way.
 - Up and down never leave a shared test. A rule that's nested goes last under its new test, and one
   that's taken out goes just after its old one.
 - A pinned message stays pinned after a confirmed move.
 - Saving keeps each rule's wording, and the comments and blank lines above it move with it. Comments
   at the top that a blank line sets apart stay there. Indentation and line endings are made uniform.
+  A file gains a byte order mark only if the name that ends up at its top begins with one.
 - The file isn't written if the order ends up the same, or if something else changed it meanwhile.
   A new order that isn't saved, whether after a failure, Ctrl-C or a signal, is printed instead.
 - In a folder of messages, hidden files and subfolders are passed over. Any other file that isn't
-  mail is an error, and so is having no rules or no messages.
+  mail is an error, and so is having no rules or no messages. An empty file is an empty mailbox.
 - In an mbox, a message starts at a `From ` line that has a blank line before it and a header after.
 - The exit code is 0 after `q`, 1 for bad input or a failed save, 2 for a wrong command line, and 130
   after Ctrl-C.

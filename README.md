@@ -44,19 +44,41 @@ actions can be left out. Indent a rule to nest it under the test of the one abov
   a later rule that would have matched.
 
 ## What's proved
+These hold for any rules and samples, once they've been read. None of them rules out a panic.
+
 - A rule matches exactly when its own tests and those it's nested under pass, seeing only the labels
   that were added before its turn.
 - The folder is that of the first matching rule that files, unless an earlier rule stopped the
   message.
-- Only a confirmation can change a pinned message's folder, and a move that refiles no pinned
-  message isn't held back.
-- The routes and the counts of firings that the screen is drawn from are those of the current order.
-- A move never loses, repeats or changes a rule.
-- A rule's count of firings is right, and the rules recorded as its thieves are exactly those that
-  stole a sample from it.
+- No key but `y` changes a pinned message's folder, and a move that refiles no pinned message isn't
+  held back.
+- The routes, counts, thefts and late labels that are kept for the screen are those of the current
+  order. Drawing them is only tested.
+- No key loses, repeats or changes a rule in the order that's held in memory.
+- A move takes a rule exactly one step, with the rules nested under it, and the others keep their
+  order. It's refused only if there's no neighbor to pass or go under, or no shared test to leave.
+  No rule gains or loses a shared test, except the one test that the moved rules enter or leave.
+  Which key makes which move is only tested.
+- A rule's count of firings is right, and it counts as unused exactly when it fires on no sample.
+  The rules recorded as its thieves are exactly those that stole a sample from it, each with exactly
+  the samples that it took. The sets of samples that a rule steals and loses are right too. Which
+  column shows each is only tested.
+- A label is found to come too late exactly when it's first added after a test of it, in the rule or
+  at any level above, and the message would otherwise pass all those tests. The count of such
+  samples is right.
+- The only way that the program writes a file is to replace one that hasn't changed since it was
+  read, after the user has quit. An order that has changed is then saved or reported as a failure,
+  and one that hasn't is left alone. That the saved text holds the order on the screen is only tested.
+
+## What's checked as it runs
+The limits in package.stet let it change only the rules file, so it can't change the mail.
 
 ## What's only tested
-Reading rules and mail, ignoring case, where a move puts a rule, which messages each thief took,
-finding labels that come too late, the keys (including that only `y` confirms), all that the screen
-shows, and saving. Routes and thefts are compared with a slow model on generated rules, saving is
-tried under crashes and disk faults, and the built program is run on 300 rules and 20,000 messages.
+Reading rules and mail, ignoring case, the keys other than as above, all that the screen shows, and
+the text that's saved.
+
+- Routes, thefts, late labels, the report, both lists and the confirmation are compared with a slow
+  model, on generated rules, moves and pins.
+- Files with generated wordings, comments, indentation and line endings are read, reordered, written
+  and read again. Saving is also tried under crashes and disk faults.
+- Generated mailboxes are read, and the built program is run on 300 rules and 20,000 messages.
