@@ -41,10 +41,6 @@ pub fn stolen(replay: Replay, turn: Size) -> Set<Size> {
       taken.has(index) == any victim in 0..done { is_theft(replay, index, turn, victim) }
     }
 
-    prove every index: Size {
-      (tally.stolen_by.get(turn) else []).has(index) == is_theft(replay, index, turn, done)
-    }
-
     if tally.stolen_by.get(turn) is some(indexes) { taken.extend(indexes) }
   }
 

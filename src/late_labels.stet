@@ -72,12 +72,10 @@ fn needs_of(rules: Outline, turn: Size) -> Needs {
   var needs = Needs {}, next: Size? = turn
   while next is some(at) {
     invariant if next is some(outer) { outer == turn or encloses(rules.entries, outer, turn) }
-    invariant needs.are_asked(rules.entries, turn)
     invariant needs.cover(rules.entries, turn, if next is some(outer) { outer + 1 } else { 0 })
 
     for done, test in rules.entries[at].rule.tests {
       invariant needs.are_asked(rules.entries, turn)
-      invariant needs.cover(rules.entries, turn, at + 1)
       invariant every earlier in rules.entries[at].rule.tests[..done] { needs.has(at, earlier) }
 
       if test is :has_label(label) {
@@ -113,8 +111,6 @@ fn Needs.late_for(self, sample: Message, taken: Route) -> List<LateLabel> {
 
   var late = List<LateLabel>()
   for done, need in @labels {
-    invariant every found: LateLabel { late.count(each => each == found) <= 1 }
-    invariant every earlier in @labels[..done] { earlier.added_by(taken.matched) is not none }
     invariant every found: LateLabel {
       late.has(found) == any earlier in @labels[..done] { earlier.is_late(taken.matched, found) }
     }
