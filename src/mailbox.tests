@@ -70,3 +70,12 @@ test "an encoded subject is tested as it's shown, whatever its case" {
   expect sample.subject == "CAFÉ" and sample.subject_key == "café"
   expect sample.sender_key == "zoë <z@x.example>"
 }
+
+test "a subject that's wrapped with a tab or a wide indent reads as one line" {
+  expect subjects("Subject: Here is your{each("\n\t", "\n        ", " \n ")}invoice\n\nHi")
+    == ["Here is your invoice"]
+}
+
+test "a field that's wrapped with no indent doesn't hide those after it" {
+  expect subjects("Received: from a\nby b\nSubject: Your invoice\n\nHi") == ["Your invoice"]
+}
