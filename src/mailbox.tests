@@ -1,3 +1,5 @@
+import arrays
+
 fn read_all(text: [u8]) -> List<Message> {
   var reader = Reader.new()
   for line in text.split('\n') { reader.add_line(line) }
@@ -78,4 +80,27 @@ test "a subject that's wrapped with a tab or a wide indent reads as one line" {
 
 test "a field that's wrapped with no indent doesn't hide those after it" {
   expect subjects("Received: from a\nby b\nSubject: Your invoice\n\nHi") == ["Your invoice"]
+}
+
+// What a mailer may put between two words of a field.
+table Wrap    | text: Str {
+  unwrapped   | " "
+  space       | "\n "
+  tab         | "\n\t"
+  wide        | "\n        "
+  after_space | " \n "
+  twice       | "\n \t\n "
+  unindented  | "\n"
+}
+
+test "a message reads the same however its header is wrapped" (wraps: [Wrap; 6], is_in_mbox: Bool) {
+  [a, b, c, d, e, f] = arrays.map(wraps, wrap => wrap.text)
+  header = [
+    "Received: from a{a}by b",
+    "From: Ann{b}Lee{c}<ann@x.example>",
+    "Subject:{d}Here  is{e}your{f}invoice",
+    "To: me@x.example",
+  ]
+  expect read_all(concat([if is_in_mbox { "From x\n" } else { "" }, header.join("\n"), "\n\nHi"]))
+    == [Message.new("Ann Lee <ann@x.example>", "Here  is your invoice")]
 }
