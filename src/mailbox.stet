@@ -28,6 +28,8 @@ pub fn Reader.add_line(edit self, line: [u8]) {
     :at_start if line.is_empty() => {}
     :at_start if line.starts_with("From ") => (@is_mbox, @position) = (true, :in_header)
     :in_header if line.is_empty() => {
+      // By this blank line, the parser tells a field that's wrapped with no indent from a body.
+      @header.push('\n')
       @end_header()
       @position = :after_blank_line
     }
@@ -46,7 +48,16 @@ pub fn Reader.finish(edit self) -> List<Message> {
 
 fn Reader.add_header_line(edit self, line: [u8]) {
   @position = :in_header
-  @header.extend(line)
+
+  // A wrapped line is joined by one space, whatever the mailer indented it with.
+  if not @header.is_empty() and line.first() is some(' ' | '\t') {
+    @header.truncate(@header.trim_end().size)
+    @header.push(' ')
+    @header.extend(line.trim_start())
+  } else {
+    @header.extend(line)
+  }
+
   @header.push('\n')
 }
 
