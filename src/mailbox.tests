@@ -104,3 +104,24 @@ test "a message reads the same however its header is wrapped" (wraps: [Wrap; 6],
   expect read_all(concat([if is_in_mbox { "From x\n" } else { "" }, header.join("\n"), "\n\nHi"]))
     == [Message.new("Ann Lee <ann@x.example>", "Here  is your invoice")]
 }
+
+const envelope = "From ann@x.example Mon Jan  4 09:00:00 2027\n"
+
+test "a message isn't lost if the one before it has no blank line at its end" {
+  expect subjects("{envelope}Subject: one\n{each("\nHi\n", "")}{envelope}Subject: two\n")
+    == ["one", "two"]
+}
+
+test "a message isn't lost if it still has an earlier mailbox's From line" {
+  expect subjects("{envelope}>{envelope}Subject: one\n\n{envelope}>{envelope}Subject: two\n")
+    == ["one", "two"]
+}
+
+test "a paragraph that begins with From isn't a message" {
+  expect subjects("{envelope}Subject: one\n\nFrom all of us at Acme\nhttps://acme.example\n")
+    == ["one"]
+}
+
+test "a file isn't mail just because it begins with From" {
+  expect read_all("From the desk of Ann\nmilk and eggs\n") fails NotMail {}
+}
