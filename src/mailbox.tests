@@ -125,3 +125,52 @@ test "a paragraph that begins with From isn't a message" {
 test "a file isn't mail just because it begins with From" {
   expect read_all("From the desk of Ann\nmilk and eggs\n") fails NotMail {}
 }
+
+// The line that each of these programs writes above a message.
+table Envelope | text: Str {
+  postfix      | "From ann@x.example  Mon Jan  4 09:00:00 2027"
+  thunderbird  | "From - Tue Feb 02 23:59:59 2027"
+  gmail        | "From 1790000000000000000@xxx Wed Mar 03 09:00:00 +0000 2027"
+  pipermail    | "From ann at x.example  Thu Dec 30 09:00:00 2027"
+  git          | "From 8f3a0c1 Mon Sep 17 00:00:00 2001"
+  old_unix     | "From ann Sun Oct 10 9:00 EDT 1993"
+}
+
+// A body is any run of these lines, and none of them is a sign of another message.
+table Prose   | text: Str {
+  blank       | ""
+  greeting    | "From all of us at Acme"
+  signature   | "From Ann"
+  opening_day | "From Mon Jan 4 09:00 we're open"
+  quoted      | ">From ann@x.example Mon Jan  4 09:00:00 2027"
+  link        | "https://acme.example"
+  note        | "Note: bring a key"
+  plain       | "Pay up"
+}
+
+type Stored {
+  envelope: Envelope,
+  has_old_envelope: Bool,
+  has_subject: Bool,
+  // If this is none, there isn't even a blank line after the header.
+  body: List<Prose>?,
+}
+
+test "the samples are exactly the messages that were stored, however they're set apart" (
+  stored: List<Stored>,
+) {
+  var text = "", expected = List<Text>()
+  for number, letter in stored {
+    text.add("{letter.envelope.text}\n")
+    if letter.has_old_envelope { text.add(">{envelope}") }
+    text.add(if letter.has_subject { "Subject: {number}\n" } else { "Status: RO\n" })
+    if letter.body is some(lines) { text.add("\n" + lines.map(line => "{line.text}\n").join("")) }
+    expected.push(if letter.has_subject { "{number}" } else { "" })
+  }
+
+  expect subjects(text) == expected
+}
+
+test "prose alone is never mail" (lines: List<Prose>) {
+  expect read_all(lines.map(line => line.text).join("\n") + "\nBye") fails NotMail {}
+}
