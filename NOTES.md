@@ -41,6 +41,7 @@
   A new order that isn't saved, whether after a failure, Ctrl-C or a signal, is printed instead.
 - In a folder of messages, hidden files and subfolders are passed over. Any other file that isn't
   mail is an error, and so is having no rules or no messages. An empty file is an empty mailbox.
-- In an mbox, a message starts at a `From ` line that has a blank line before it and a header after.
+- In an mbox, a message starts at each line like `From SENDER Mon Jan  4 09:00:00 2027`. Any other
+  `From ` line starts one only after a blank line, and if a header with From, To or Subject follows.
 - The exit code is 0 after `q`, 1 for bad input or a failed save, 2 for a wrong command line, and 130
   after Ctrl-C.

@@ -5,13 +5,11 @@ import ./message { Message }
 
 pub data NotMail {}
 
-type Position =
-  | at_start
-  | in_header
-  | in_body
-  | after_blank_line
-  // After a line that begins "From ", which starts a message if a header field comes next.
-  | after_separator
+// What came just before a header. Prose can begin with "From " too, so an undated line starts a
+// message only if the header turns out to be mail's.
+type Opening = start_of_file | dated_line | undated_line
+
+type Position = at_start | in_header(Opening) | in_body | after_blank_line
 
 pub type Reader {
   position: Position = :at_start,
@@ -24,30 +22,66 @@ pub fn Reader.new() -> Reader { Reader {} }
 
 // `line` has no line ending.
 pub fn Reader.add_line(edit self, line: [u8]) {
+  if @opening(line) is some(opening) {
+    @end_header()
+    (@is_mbox, @position) = (true, :in_header(opening))
+    return
+  }
+
   match @position {
     :at_start if line.is_empty() => {}
-    :at_start if line.starts_with("From ") => (@is_mbox, @position) = (true, :in_header)
-    :in_header if line.is_empty() => {
+    :at_start => {
+      @position = :in_header(:start_of_file)
+      @add_header_line(line)
+    }
+    :in_header(_) if line.is_empty() => {
       // By this blank line, the parser tells a field that's wrapped with no indent from a body.
       @header.push('\n')
       @end_header()
       @position = :after_blank_line
     }
-    :at_start | :in_header => @add_header_line(line)
-    :after_separator if is_header_field(line) => @add_header_line(line)
-    _ if line.is_empty() => @position = :after_blank_line
-    :after_blank_line if @is_mbox and line.starts_with("From ") => @position = :after_separator
-    :after_blank_line | :after_separator | :in_body => @position = :in_body
+    :in_header(_) => @add_header_line(line)
+    :in_body | :after_blank_line => @position = if line.is_empty() {
+      :after_blank_line
+    } else {
+      :in_body
+    }
   }
 }
 
 pub fn Reader.finish(edit self) -> List<Message> {
-  if @position is :in_header { @end_header() }
+  @end_header()
   replace(edit @messages, [])
 }
 
+// Returns none unless `line` may start a message of an mbox.
+fn Reader.opening(self, line: [u8]) -> Opening? {
+  if not line.starts_with("From ") or not (@is_mbox or @position is :at_start) { return none }
+  if is_dated(line) { return :dated_line }
+  if @position is :at_start | :after_blank_line { :undated_line } else { none }
+}
+
+const weekdays: List<Text> = ["Mon", "Tue", "Wed", "Thu", "Fri", "Sat", "Sun"]
+
+// Whether a sender and a date follow "From", as in "From ann@x.example Mon Jan  4 09:00:00 2027".
+fn is_dated(line: [u8]) -> Bool {
+  words = line.words().list()
+  for at in 2..words.size {
+    if words[at..] is [weekday, month, day, time, _, ..]
+        and weekdays.any(name => name.bytes == weekday)
+        and month.size == 3
+        and day.parse_digits(10) is not none
+        and time.has(':') {
+      return true
+    }
+  }
+
+  false
+}
+
 fn Reader.add_header_line(edit self, line: [u8]) {
-  @position = :in_header
+  // Mail that has been through another mailbox may still have that one's From line, quoted.
+  if @header.is_empty() and line.starts_with(">From ") { return }
 
   // A wrapped line is joined by one space, whatever the mailer indented it with.
   if not @header.is_empty() and line.first() is some(' ' | '\t') {
@@ -61,15 +95,23 @@ fn Reader.add_header_line(edit self, line: [u8]) {
   @header.push('\n')
 }
 
+// If a header is being read, keeps its message. One that isn't mail's was part of a body, unless
+// it began the file.
 fn Reader.end_header(edit self) {
+  :in_header(opening) = @position else return
+  @position = :in_body
   headers = mime.Headers.parse(replace(edit @header, []))
   from = headers.get("from")
   subject = headers.get("subject")
-  if not @is_mbox and from is none and subject is none { fail NotMail {} }
-  @messages.push(Message.new(from else [], subject else []))
-}
+  is_mail = from is not none or subject is not none or match opening {
+    :start_of_file => false
+    :dated_line => true
+    :undated_line => headers.get("to") is not none
+  }
 
-fn is_header_field(line: [u8]) -> Bool {
-  (name, value) = line.cut(':')
-  value is not none and not name.is_empty() and name.all(byte => byte is '!'..='~')
+  if is_mail {
+    @messages.push(Message.new(from else [], subject else []))
+  } else if @messages.is_empty() {
+    fail NotMail {}
+  }
 }
