@@ -58,3 +58,12 @@ test "matching ignores case and encoding, but not accents" {
   expect match_key("CAFE\u{301}") == match_key("café") and match_key("café") != match_key("cafe")
   expect match_key("Straße") == match_key("STRASSE")
 }
+
+test "a no-break space after a word isn't part of it" {
+  expect parse("A: label money\u{a0}, file Bills\u{a0}").labels == ["money"]
+  expect parse("A: file Bills\u{a0}").folder == "Bills"
+}
+
+test "matching takes a no-break space for a space" {
+  expect match_key("Your\u{a0}invoice") == match_key("your invoice")
+}

@@ -64,3 +64,7 @@ test "a mistake is reported with its line" {
   expect parse("A: stop\n    B: stop\n  C: stop") fails BadLine { number: 3, .. }
   expect parse("A: stop\n  B: stop\n\tC: stop") fails BadLine { number: 3, .. }
 }
+
+test "a rule that's indented with no-break spaces, as on a web page, is nested" {
+  expect depths("Acme: if sender contains acme\n\u{a0}\u{a0}Bills: file Bills") == [0, 1]
+}
