@@ -45,3 +45,12 @@ test "nothing is filed after a stop, even one that's nested" {
     == Route { matched: [true, true, true], stopped_by: 1, filed_by: none, folder: "Inbox" }
   expect route_by("Bills: file Bills, stop").folder == "Bills"
 }
+
+test "any kind of space in a test matches any kind in a message" {
+  spaces = ["\t", " ", "\u{a0}", "\u{2009}", "\u{202f}", "\u{3000}"]
+  (typed, sent) = (spaces[each(0..6)], spaces[each(0..6)])
+  check = each("sender contains", "subject contains", "subject is")
+  entries = rules_file.parse("A: if {check} \"Ann{typed}Lee\" then file A").0.entries
+  expect replay(entries, Message.new("Ann{sent}Lee <a@x.example>", "Ann{sent}Lee")).folder == "A"
+  expect replay(entries, Message.new("AnnLee <a@x.example>", "AnnLee")).folder == "Inbox"
+}

@@ -18,10 +18,13 @@ table Piece | text: Str {
   mark      | "\u{feff}"
 }
 
-table Gap | text: Str {
-  one     | " "
-  wide    | "   "
-  tab     | "\t"
+table Gap     | text: Str {
+  one         | " "
+  wide        | "   "
+  tab         | "\t"
+  no_break    | "\u{a0}"
+  pasted      | "\u{a0} "
+  ideographic | "\u{3000}"
 }
 
 table Margin | text: Str {
@@ -30,6 +33,7 @@ table Margin | text: Str {
   tab        | "\t"
   form_feed  | "\x0c"
   cr         | "\r"
+  no_break   | "\u{a0}"
 }
 
 type Phrase = List<Piece> where it.size <= 4
@@ -51,6 +55,7 @@ type Draft {
   // How much further the rules under this one are indented.
   step: Gap,
   gap: Gap,
+  before_comma: Gap?,
   margin: Margin,
 }
 
@@ -110,7 +115,9 @@ fn Draft.rule(self, number: Int) -> Rule {
   stops = @stops or (tests.is_empty() and actions.is_empty())
   if stops { actions.push("stop") }
   if not tests.is_empty() and not actions.is_empty() { clauses.push("then") }
-  if not actions.is_empty() { clauses.push(actions.join(",{gap}")) }
+  if not actions.is_empty() {
+    clauses.push(actions.join("{@before_comma?.text else ""},{gap}"))
+  }
 
   // A name can't hold a colon, and a line that starts with # is a comment.
   start = spelled(@name).replace(":", "")
