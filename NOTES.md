@@ -25,6 +25,7 @@
 - A shared test with no actions fires whenever a message reaches it and passes.
 - Accents count in tests. Labels are shown in lower case, and folder names are compared exactly.
 - A sender or subject that's wrapped over several lines has one space at each break.
+- A tab, a no-break space or any other kind counts as a space, in rules and in what they test.
 - In quotes, `\"` is a quote and `\\` is a backslash.
 - A rule is still a thief if it files the message in the folder that its victim would have.
 - To find whom a stop intercepted, the message is run on as if no rule stopped it. So a stop is

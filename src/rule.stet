@@ -27,12 +27,18 @@ pub data Rule {
 
 pub data BadRule { reason: Text }
 
-// Returns `text` in a form that ignores case, and how an accented letter was encoded.
+// Returns `text` in a form that ignores case, the kind of each space, and how an accented letter
+// was encoded.
 pub fn match_key(text: Str) -> Text {
-  if text.is_ascii() {
-    text.lower_ascii()
+  var spaced = ""
+  for char in text.chars {
+    spaced.push_char(if char.is_space() { ' ' } else { char })
+  }
+
+  if spaced.is_ascii() {
+    spaced.lower_ascii()
   } else {
-    unicode.nfc(unicode.fold_full(unicode.nfd(text)))
+    unicode.nfc(unicode.fold_full(unicode.nfd(spaced)))
   }
 }
 
@@ -41,21 +47,21 @@ pub fn parse(line: Str) -> Rule {
   if name.is_blank() { fail expected("a name before the colon") }
 
   // The rule has to mean what its wording does, since that's all that is saved.
-  wording = rest.trim()
-  var rule = Rule { name: name.trim(), wording }, input = scan.new(wording)
+  wording = unicode.trim(rest)
+  var rule = Rule { name: unicode.trim(name), wording }, input = scan.new(wording)
 
   if eat_keyword(edit input, "if") {
     rule.tests.push(parse_test(edit input))
     while eat_keyword(edit input, "and") { rule.tests.push(parse_test(edit input)) }
 
     // A rule with no actions is a shared test for the rules that are nested under it.
-    if input.skip_to_token() is none { return rule }
+    if input.is_at_end() { return rule }
     if not eat_keyword(edit input, "then") { fail expected("`and` or `then` after a test") }
   }
 
   parse_action(edit input, edit rule)
-  while input.eat_token(",") { parse_action(edit input, edit rule) }
-  if input.skip_to_token() is not none { fail expected("a comma between actions") }
+  while eat_mark(edit input, ",") { parse_action(edit input, edit rule) }
+  if not input.is_at_end() { fail expected("a comma between actions") }
   rule
 }
 
@@ -96,7 +102,7 @@ fn parse_name(edit input: scan.Scanner) -> Text {
 
 // Reads one word, or text in double quotes, where a backslash escapes a quote or a backslash.
 fn parse_text(edit input: scan.Scanner) -> Text {
-  if not input.eat_token("\"") {
+  if not eat_mark(edit input, "\"") {
     word = eat_word(edit input)
     if word.is_empty() { fail expected("a word, or text in double quotes") }
     return word
@@ -116,12 +122,19 @@ fn parse_text(edit input: scan.Scanner) -> Text {
   }
 }
 
-const word_ends = ascii_set(" \t,\"")
 const quote_or_escape = ascii_set("\"\\")
 
+// Text that's pasted from a web page has no-break spaces, which the scanner wouldn't skip.
+fn skip_spaces(edit input: scan.Scanner) { _ = input.eat_chars_while(char => char.is_space()) }
+
 fn eat_word(edit input: scan.Scanner) -> Text {
-  _ = input.skip_to_token()
-  input.eat_until_one_of(word_ends)
+  skip_spaces(edit input)
+  input.eat_chars_while(char => not char.is_space() and char is not ',' | '"')
+}
+
+fn eat_mark(edit input: scan.Scanner, mark: Str) -> Bool {
+  skip_spaces(edit input)
+  input.eat(mark)
 }
 
 fn eat_keyword(edit input: scan.Scanner, keyword: Str) -> Bool {

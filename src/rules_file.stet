@@ -1,4 +1,5 @@
 // The file of rules: one rule on each line, indented under the rule whose test it shares.
+import unicode
 import ./outline { Outline }
 import ./rule
 
@@ -27,13 +28,12 @@ pub fn parse(text: Str) -> (Outline, Layout) {
   // `lines` drops the byte order mark.
   for index, line in text.lines() {
     number = index + 1
-    content = line.trim_start()
+    (indent, content) = split_indent(line)
     if content.is_empty() or content.starts_with("#") {
       comments.push(line)
       continue
     }
 
-    indent = line.trim_suffix(content)
     depth = enter_level(edit indents, indent)
       else fail BadLine { number, reason: "the indentation doesn't line up with a rule above" }
     if depth == 1 { layout.indent = indent }
@@ -50,6 +50,10 @@ pub fn parse(text: Str) -> (Outline, Layout) {
 
   layout.ending = unindented(comments)
   (rules, layout)
+}
+
+fn split_indent(line: Str) -> (Str, Str) {
+  unicode.split_prefix_where(line, char => char.is_space())
 }
 
 // `indents` holds the indentation of the previous rule and of those that it's nested under. Returns
@@ -73,7 +77,7 @@ fn take_heading(edit comments: List<Text>) -> List<Text> {
   replace(edit comments, about_first_rule)
 }
 
-fn unindented(lines: [Text]) -> List<Text> { lines.map(line => line.trim_start()) }
+fn unindented(lines: [Text]) -> List<Text> { lines.map(line => split_indent(line).1) }
 
 pub fn write(rules: Outline, layout: Layout) -> Text {
   var lines = copy layout.heading
