@@ -52,6 +52,20 @@ pub fn Screen.message_rows(self) -> List<Text> {
     .map(cells => cells.join("|"))
 }
 
+// The text inside the dialog that has `title`, with no spaces, so that wrapping doesn't matter.
+pub fn Screen.dialog_text(self, title: Str) -> Text {
+  top = @lines.find_where(line => line.contains("╭ {title}")) else panic("there's no such dialog")
+  left = column_of(@lines[top], "╭ {title}")
+  right = left + column_of(cut_out(@lines[top], left, @lines[top].char_count()), "╮")
+  var text = ""
+  for line in @lines[top + 1..] {
+    if cut_out(line, left, left + 1) == "╰" { break }
+    text.add(cut_out(line, left + 1, right).replace(" ", ""))
+  }
+
+  text
+}
+
 // The line of headings that has `title`, and the lines from there to the bottom of its panel.
 fn Screen.table(self, title: Str) -> (Text, List<Text>) {
   top = @lines.find_where(line => line.contains(title)) else panic("there's no {title} column")

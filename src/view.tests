@@ -186,3 +186,16 @@ test "no keys break the screen at any size, or refile a pinned message without a
     }
   }
 }
+
+// What the confirmation says before a pinned message goes from `was` to `now`.
+fn question(subject: Str, was: Str, now: Str, columns: Int) -> Text {
+  outline = rules_file.parse("A: file \"{was}\"\nB: file \"{now}\"").0
+  var screen = Screen.new(Sorter.new(outline, [Message.new("ann", subject)]), (columns, 24))
+  _ = screen.press("pJ")
+  screen.dialog_text("Refile")
+}
+
+test "long folder names don't hide which pinned message would move" {
+  shown = question("December", "Archive/Newsletters/Weekly", "Finance/Invoices/Unpaid/2027", 80)
+  expect shown.contains("December") and shown.contains("Finance/Invoices/Unpaid/2027")
+}
