@@ -199,3 +199,15 @@ test "long folder names don't hide which pinned message would move" {
   shown = question("December", "Archive/Newsletters/Weekly", "Finance/Invoices/Unpaid/2027", 80)
   expect shown.contains("December") and shown.contains("Finance/Invoices/Unpaid/2027")
 }
+
+type Wordiness = Int where 0 <= it <= 8
+type Columns = Int where 60 <= it <= 160
+
+test "the confirmation shows the subject and both folders in full, whatever their lengths" (
+  lengths: [Wordiness; 3],
+  columns: Columns,
+) {
+  subject = "Invoice" + " number".repeat(lengths[0])
+  (was, now) = ("Old" + "/Archive".repeat(lengths[1]), "New" + "/Finance".repeat(lengths[2]))
+  expect question(subject, was, now, columns).contains("{subject.replace(" ", "")}{was}→{now}y")
+}
