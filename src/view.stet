@@ -106,10 +106,10 @@ fn confirmation(edit state: App, proposal: Proposal) {
     ui.scroll_list("at stake", at_stake.size, height: :at_most(8), row => {
       index = at_stake[row]
       was = state.desk.current.routes[index].folder
-      ui.row(gap: 2, () => {
-        ui.label(explain.title(proposal.replay.messages[index].value), width: :fill)
-        ui.label("{was} → {proposal.replay.routes[index].folder}", style: changed)
-      })
+      ui.styled_text([
+        tui.Run { text: "{explain.title(proposal.replay.messages[index].value)}  " },
+        tui.Run { text: "{was} → {proposal.replay.routes[index].folder}", style: changed },
+      ])
     })
 
     ui.label("y move it  n keep the order", style: muted)
