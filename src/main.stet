@@ -141,6 +141,10 @@ fn run_on_screen(edit state: App) -> ui.Ending {
 }
 
 fn run(options: Options) -> ui.Ending {
+  // However the screen ends, that ending decides what becomes of the order.
+  claim after run_on_screen(_) returned ended { keep_order(ending: ended) called }
+  claim if succeeds { keep_order returned _ }
+
   loaded = load_rules(options.rules.path())
   var state = App { desk: Sorter.new(loaded.rules, load_messages(options.messages)) }
   ending = run_on_screen(edit state)

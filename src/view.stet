@@ -59,6 +59,11 @@ pub fn show(edit state: App) {
     keeps_pinned(old state.desk, state.desk)
   }
 
+  // No key but p pins or unpins, so no other can take away that protection.
+  claim if not ui.is_pressed(key: :char('p')) returned true {
+    state.desk.pins == (old state).desk.pins
+  }
+
   // No key loses, repeats or changes a rule or a sample.
   claim is_reordering(state.desk.current.value, (old state).desk.current.value)
 
