@@ -7,6 +7,15 @@
 - **Does a rule fire if it matches a message that's already filed?** Only if it also labels or
   stops. A rule that only files has then been intercepted, and may be reported as unused.
 - **Should pins outlast a run?** The spec saves only the order, so they don't.
+- **Should a stop be blamed when a label is late too?** With `Halt: stop`, then a rule that tests a
+  label, then the rule that adds it, the middle rule is told only that its label comes later. Halt
+  is named once the label has been moved up.
+- **Should a source that has no messages be an error?** It is only if all of them have none. So an
+  empty file, or a Maildir, whose mail is in subfolders, adds nothing with no warning.
+- **Should a new order survive a closed terminal?** Only `q` saves. After a hangup the order is
+  printed to a terminal that's gone. Keeping it would mean saving unasked, or writing a second file.
+- **Should a whole message that's quoted in a body count as a sample?** It does if the mbox leaves
+  its `From ` line unescaped, as those that rely on Content-Length do. That field is ignored.
 
 ## Rules that must always hold
 1. A rule sees only the labels that were added before its turn.
@@ -26,7 +35,7 @@
 - Accents count in tests. Labels are shown in lower case, and folder names are compared exactly.
 - A sender or subject that's wrapped over several lines has one space at each break.
 - A tab, a no-break space or any other kind counts as a space, in rules and in what they test.
-- In quotes, `\"` is a quote and `\\` is a backslash.
+- In quotes, `\"` is a quote and `\\` is a backslash. Single and curly quotes are ordinary letters.
 - A rule is still a thief if it files the message in the folder that its victim would have.
 - To find whom a stop intercepted, the message is run on as if no rule stopped it. So a stop is
   blamed for a rule that only lacked a label from another stopped rule. Only the first stop is blamed.
@@ -42,6 +51,7 @@
   A new order that isn't saved, whether after a failure, Ctrl-C or a signal, is printed instead.
 - In a folder of messages, hidden files and subfolders are passed over. Any other file that isn't
   mail is an error, and so is having no rules or no messages. An empty file is an empty mailbox.
+  A link there is an error if it leads to a folder, or out of the one that it's in.
 - In an mbox, a message starts at each line like `From SENDER Mon Jan  4 09:00:00 2027`. Any other
   `From ` line starts one only after a blank line, and if a header with From, To or Subject follows.
 - The exit code is 0 after `q`, 1 for bad input or a failed save, 2 for a wrong command line, and 130

@@ -41,7 +41,7 @@ actions can be left out. Indent a rule to nest it under the test of the one abov
 - The actions are `label NAME`, `file FOLDER` and `stop`. The first rule to file a message keeps it,
   and later ones still run until one stops it. A message that nothing files stays in Inbox.
 - A rule *steals* a message if it files it before a later rule that would have, or stops it before
-  a later rule that would have matched.
+  a later rule that would have matched. "Would have" means if no rule had stopped the message.
 
 ## What's proved
 These hold for any rules and samples, once they've been read. None of them rules out a panic.
@@ -50,8 +50,8 @@ These hold for any rules and samples, once they've been read. None of them rules
   that were added before its turn.
 - The folder is that of the first matching rule that files, unless an earlier rule stopped the
   message.
-- No key but `y` changes a pinned message's folder, and a move that refiles no pinned message isn't
-  held back.
+- No key but `y` changes a pinned message's folder, and none but `p` pins or unpins one. A move that
+  refiles no pinned message isn't held back. That the question is shown first is only tested.
 - The routes, counts, thefts and late labels that are kept for the screen are those of the current
   order. Drawing them is only tested.
 - No key loses, repeats or changes a rule in the order that's held in memory.
@@ -64,21 +64,23 @@ These hold for any rules and samples, once they've been read. None of them rules
   the samples that it took. The sets of samples that a rule steals and loses are right too. Which
   column shows each is only tested.
 - A label is found to come too late exactly when it's first added after a test of it, in the rule or
-  at any level above, and the message would otherwise pass all those tests. The count of such
-  samples is right.
-- The only way that the program writes a file is to replace one that hasn't changed since it was
-  read, after the user has quit. An order that has changed is then saved or reported as a failure,
-  and one that hasn't is left alone. That the saved text holds the order on the screen is only tested.
+  at any level above, and the message would otherwise pass all those tests, stops aside. The count
+  of such samples is right.
+- The program writes a file only after the user has quit, and only if a check just before finds it
+  as it was read. Every quit reaches the save, which writes a changed order or fails, and leaves an
+  unchanged one alone. That it's given the order on the screen, that the saved text holds that order
+  and that a failure is reported are only tested.
 
 ## What's checked as it runs
 The limits in package.stet let it change only the rules file, so it can't change the mail.
 
 ## What's only tested
-Reading rules and mail, ignoring case, the keys other than as above, all that the screen shows, and
-the text that's saved.
+Reading rules and mail, ignoring case and kinds of space, the keys other than as above, all that the
+screen shows, and the text that's saved.
 
 - Routes, thefts, late labels, the report, both lists and the confirmation are compared with a slow
   model, on generated rules, moves and pins.
 - Files with generated wordings, comments, indentation and line endings are read, reordered, written
   and read again. Saving is also tried under crashes and disk faults.
-- Generated mailboxes are read, and the built program is run on 300 rules and 20,000 messages.
+- Mailboxes with generated separators, bodies and wrapped headers are read.
+- The built program is run on 300 rules and 20,000 messages.
