@@ -1,5 +1,3 @@
-import arrays
-
 fn read_all(text: [u8]) -> List<Message> {
   var reader = Reader.new()
   for line in text.split('\n') { reader.add_line(line) }
@@ -94,7 +92,7 @@ table Wrap    | text: Str {
 }
 
 test "a message reads the same however its header is wrapped" (wraps: [Wrap; 6], is_in_mbox: Bool) {
-  [a, b, c, d, e, f] = arrays.map(wraps, wrap => wrap.text)
+  [a, b, c, d, e, f] = wraps.map(wrap => wrap.text) else panic("there are six")
   header = [
     "Received: from a{a}by b",
     "From: Ann{b}Lee{c}<ann@x.example>",
