@@ -3,6 +3,7 @@ import sim
 import sockets { FakeSignals }
 import system { FakeDisk, FakeEnv, FakeLog, FakeStdin, FakeStdout }
 import unix { FakeTerminal }
+import ./sorter { Replay }
 
 const news = "News: if subject contains monthly then file News\n"
 const bills = "# Keep these\nBills: if subject contains invoice then file Bills\n"
@@ -176,4 +177,54 @@ test "rules that aren't UTF-8 are refused, since saving would change them" {
 test "a wrong command line exits with 2" {
   Env.arguments = if each(true, false) { ["rules"] } else { ["--fast", "rules", "mail"] }
   expect main() == 2
+}
+
+fn save_letter(path: Str, subject: Str) { Fs.write_file(path, "Subject: {subject}\n\nHi\n") }
+
+// Loads the rules and these sources as main does.
+fn replay_of(sources: List<Text>) -> Replay {
+  Env.arguments = ["rules"]
+  Env.arguments.extend(sources)
+  options = cli.read<Options>("mailsort")
+  Sorter.new(load_rules("rules").rules, load_messages(options.messages)).current.value
+}
+
+fn subjects_of(replay: Replay) -> List<Text> { replay.messages.map(sample => sample.subject) }
+
+test "a Maildir's samples are those of cur and then of new" {
+  io.save("rules", bills)
+  save_letter("hello", "Hello")
+  save_letter("md/cur/9:2,S", "Invoice 1")
+  save_letter("md/new/2", "Invoice 2")
+  save_letter("md/tmp/3", "Invoice 3")
+  save_letter("md/.Sent/cur/4", "Invoice 4")
+  io.save("md/dovecot-uidlist", "3 V1799000000 N3\n")
+  replay = replay_of(["hello", "md"])
+  expect subjects_of(replay) == ["Hello", "Invoice 1", "Invoice 2"] and replay.tallies[0].fired == 2
+
+  io.remove_tree("md/new")
+  expect subjects_of(replay_of(["md"])) == ["Invoice 1"]
+}
+
+test "any other folder whose mail is all in subfolders is refused" {
+  run_as_written()
+  save_letter("hello", "Hello")
+  save_letter("archive/2026/1.eml", "Invoice 1")
+  Env.arguments = ["rules", "hello", "archive"]
+  Stdin.after(1s, "q")
+  expect main() == 1 and has_logged(`"archive"`) and has_logged("subfolders aren't read")
+
+  save_letter("archive/2.eml", "Invoice 2")
+  expect subjects_of(replay_of(["hello", "archive"])) == ["Hello", "Invoice 2"]
+}
+
+test "empty mailboxes are an error only if there are no samples at all" {
+  run_as_written()
+  save_letter("hello", "Hello")
+  io.save("file", "")
+  for name in ["folder", "md/cur", "md/new", "md/tmp"] { Fs.folders[name] = true }
+  expect subjects_of(replay_of(["hello", "file", "folder", "md"])) == ["Hello"]
+
+  Env.arguments = ["rules", "file", "folder", "md"]
+  expect main() == 1 and has_logged("there are no sample messages")
 }
