@@ -228,3 +228,62 @@ test "empty mailboxes are an error only if there are no samples at all" {
   Env.arguments = ["rules", "file", "folder", "md"]
   expect main() == 1 and has_logged("there are no sample messages")
 }
+
+fn complaint_about(sources: List<Text>) -> Text {
+  _ = replay_of(sources) catch Failure(e) { return "{e.message}" }
+  "accepted"
+}
+
+// A place in a source's folder. `subfolder` is the first name in its path, unless that's hidden.
+table Place      | path: Str    | subfolder: Str {
+  top            | ""           | ""
+  cur            | "cur/"       | "cur"
+  new            | "new/"       | "new"
+  tmp            | "tmp/"       | "tmp"
+  year           | "2026/"      | "2026"
+  hidden_maildir | ".Sent/cur/" | ""
+  below_year     | "2026/cur/"  | "2026"
+  below_cur      | "cur/cur/"   | "cur"
+  below_new      | "new/old/"   | "new"
+}
+
+// A letter may be named like a Maildir's folders, and `nothing` leaves just the folder.
+type Item = letter | letter_named_cur | letter_named_new | hidden_letter | empty_file | nothing
+type Tree = List<(Place, Item)> where it.size <= 8
+
+test "a folder gives exactly its messages, or is refused, however it's laid out" (tree: Tree) {
+  run_as_written()
+  save_letter("hello", "Hello")
+  Fs.folders["source"] = true
+  for (place, _) in tree { io.make_folders(system.any_path("source/{place.path}")) }
+
+  var letters = List<(Place, Text)>()
+  for number, (place, item) in tree {
+    name: Text = match item {
+      :letter_named_cur => "cur"
+      :letter_named_new => "new"
+      :hidden_letter => ".{number}"
+      :letter | :empty_file => "{number}:2,S"
+      :nothing => continue
+    }
+
+    // A letter's subject is its path.
+    path = "source/{place.path}{name}"
+    if Fs.is_folder(path) or Fs.files.has(path) { continue }
+    if item is :empty_file { Fs.write_file(path, "") } else { save_letter(path, path) }
+    if item is not :empty_file | :hidden_letter { letters.push((place, path)) }
+  }
+
+  is_maildir = tree.any(((place, _)) => place.subfolder == "cur")
+  places: List<Place> = if is_maildir { [:cur, :new] } else { [:top] }
+  expected = places.flat_map(place => {
+    letters.filter(letter => letter.0 == place).map(letter => letter.1).sorted()
+  })
+
+  if not is_maildir and expected.is_empty() and tree.any(((place, _)) => place.subfolder != "") {
+    complaint = complaint_about(each(["hello", "source"], ["source", "hello"]))
+    expect complaint.contains(`"source"`) and complaint.contains("subfolders aren't read")
+  } else {
+    expect subjects_of(replay_of(["source", "hello"])) == expected + ["Hello"]
+  }
+}
