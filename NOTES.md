@@ -10,8 +10,6 @@
 - **Should a stop be blamed when a label is late too?** With `Halt: stop`, then a rule that tests a
   label, then the rule that adds it, the middle rule is told only that its label comes later. Halt
   is named once the label has been moved up.
-- **Should a source that has no messages be an error?** It is only if all of them have none. So an
-  empty file, or a Maildir, whose mail is in subfolders, adds nothing with no warning.
 - **Should a new order survive a closed terminal?** Only `q` saves. After a hangup the order is
   printed to a terminal that's gone. Keeping it would mean saving unasked, or writing a second file.
 - **Should a whole message that's quoted in a body count as a sample?** It does if the mbox leaves
@@ -26,6 +24,8 @@
 5. Reordering and saving never lose, repeat or reword a rule.
 6. A rule is called unused exactly when it fires on no sample, and the rules that are blamed are
    the ones that intercepted its messages.
+7. Every message in a Maildir's `cur` and `new` becomes exactly one sample, and nothing else in it
+   does.
 
 ## Other rules
 - Names of rules have to differ, whatever their case, and can't hold a colon.
@@ -50,8 +50,12 @@
 - The file isn't written if the order ends up the same, or if something else changed it meanwhile.
   A new order that isn't saved, whether after a failure, Ctrl-C or a signal, is printed instead.
 - In a folder of messages, hidden files and subfolders are passed over. Any other file that isn't
-  mail is an error, and so is having no rules or no messages. An empty file is an empty mailbox.
-  A link there is an error if it leads to a folder, or out of the one that it's in.
+  mail is an error. A link there is an error if it leads to a folder, or out of the one that it's in.
+- A Maildir's `cur` and then its `new`, if it has one, are each read as a folder of messages.
+- Any other folder that gives no message, but has a subfolder that isn't hidden, is an error,
+  whatever the other sources hold.
+- An empty file, an empty folder and an empty Maildir are empty mailboxes. It's an error to have no
+  samples at all, or no rules.
 - In an mbox, a message starts at each line like `From SENDER Mon Jan  4 09:00:00 2027`. Any other
   `From ` line starts one only after a blank line, and if a header with From, To or Subject follows.
 - The exit code is 0 after `q`, 1 for bad input or a failed save, 2 for a wrong command line, and 130

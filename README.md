@@ -11,7 +11,9 @@ messages from which. It never changes the mail.
 In that example, invoices land in Newsletters. Select Invoices to see why, press `K` twice to move
 it above the thief, and press `q` to save the order in the rules file.
 
-After the rules, name any number of mbox files, files of one message, or folders of those.
+After the rules, name any number of mbox files, files of one message, folders of those, or Maildirs.
+A Maildir is a folder with a subfolder named `cur`, and only its `cur` and `new` are read. No other
+subfolders are, so name each one that you want.
 
 | Key | What it does |
 |-|-|
@@ -83,4 +85,5 @@ screen shows, and the text that's saved.
 - Files with generated wordings, comments, indentation and line endings are read, reordered, written
   and read again. Saving is also tried under crashes and disk faults.
 - Mailboxes with generated separators, bodies and wrapped headers are read.
+- Maildirs and other folders with generated layouts are read.
 - The built program is run on 300 rules and 20,000 messages.

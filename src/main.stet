@@ -31,7 +31,7 @@ claim never uses files except [
 // Shows where your mail rules file some sample messages, and lets you reorder the rules.
 data Options {
   rules: cli.File,    // the rules, one on each line
-  messages: Sources,  // mbox files, files of one message, or folders of those
+  messages: Sources,  // mbox files, files of one message, folders of those, or Maildirs
 }
 
 type Sources = List<cli.File> where not it.is_empty()
@@ -105,14 +105,39 @@ fn load_messages(sources: [cli.File]) -> List<Message> {
 }
 
 fn read_source(path: Path) -> List<Message> {
-  if io.stat(path)?.kind != :folder { return read_mailbox(path) }
-  var messages = List<Message>()
-  for entry in io.list(path) {
-    if entry.stat.kind is :folder or entry.name.starts_with(".") { continue }
-    messages.append(read_mailbox("{path}/{entry.name}"))
+  if not is_folder(path) { return read_mailbox(path) }
+  if is_folder("{path}/cur") { return read_maildir(path) }
+  messages = read_folder(path)
+
+  // The user must have meant the mail that's further down, and its rules would be called unused.
+  if messages.is_empty() and visible_entries(path).any(entry => entry.stat.kind is :folder) {
+    fail Failure {
+      message: "{path.display()} has no messages of its own, and subfolders aren't read",
+    }
   }
 
   messages
+}
+
+fn read_maildir(path: Path) -> List<Message> {
+  var messages = read_folder("{path}/cur")
+  if is_folder("{path}/new") { messages.append(read_folder("{path}/new")) }
+  messages
+}
+
+fn read_folder(path: Path) -> List<Message> {
+  var messages = List<Message>()
+  for entry in visible_entries(path) {
+    if entry.stat.kind is not :folder { messages.append(read_mailbox("{path}/{entry.name}")) }
+  }
+
+  messages
+}
+
+fn is_folder(path: Path) -> Bool { io.stat(path)?.kind == :folder }
+
+fn visible_entries(folder: Path) -> List<io.Entry> {
+  io.list(folder).filter(entry => not entry.name.starts_with("."))
 }
 
 fn read_mailbox(path: Path) -> List<Message> {
