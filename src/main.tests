@@ -287,3 +287,16 @@ test "a folder gives exactly its messages, or is refused, however it's laid out"
     expect subjects_of(replay_of(["source", "hello"])) == expected + ["Hello"]
   }
 }
+
+test "the wrong quotes are refused, with their line" {
+  run_as_written()
+  line = each(
+    "A: if subject contains 'invoice' then stop",
+    "A: if subject contains “your invoice” then stop",
+    "A: label ‘money’",
+    "A: file “Bills”",
+  )
+  io.save("rules", "# A comment\n{line}\n")
+  Stdin.after(1s, "q")
+  expect main() == 1 and has_logged("line 2") and has_logged("straight double quotes")
+}

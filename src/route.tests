@@ -54,3 +54,10 @@ test "any kind of space in a test matches any kind in a message" {
   expect replay(entries, Message.new("Ann{sent}Lee <a@x.example>", "Ann{sent}Lee")).folder == "A"
   expect replay(entries, Message.new("AnnLee <a@x.example>", "AnnLee")).folder == "Inbox"
 }
+
+test "an apostrophe is a letter in a name, later in a word and inside straight double quotes" {
+  rule = `Mum's: if subject contains January's and subject contains "'sale'" then file Mum`
+  entries = rules_file.parse(rule).0.entries
+  expect replay(entries, Message.new("", "January's 'sale'")).folder == "Mum"
+  expect replay(entries, Message.new("", "January's sale")).folder == "Inbox"
+}
