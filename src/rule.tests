@@ -67,3 +67,58 @@ test "a no-break space after a word isn't part of it" {
 test "matching takes a no-break space for a space" {
   expect match_key("Your\u{a0}invoice") == match_key("your invoice")
 }
+
+// Each place in a rule that takes text.
+table Slot         | before: Str                          | after: Str {
+  sender_contains  | "if sender contains"                 | ""
+  sender_is        | "if sender is"                       | " then stop"
+  subject_contains | "if subject contains"                | " and label is x"
+  subject_is       | "if sender is x and subject is"      | ""
+  label_is         | "if label is"                        | " then stop"
+  label            | "label"                              | ", stop"
+  second_label     | "if sender is x then label x, label" | ""
+  folder           | "file"                               | ""
+}
+
+table Glyph    | text: Str | is_quote: Bool {
+  letter       | "a"       | false
+  accent       | "é"       | false
+  dash         | "–"       | false
+  single       | "'"       | true
+  left_single  | "‘"       | true
+  right_single | "’"       | true
+  left_double  | "“"       | true
+  right_double | "”"       | true
+  low_double   | "„"       | true
+}
+
+fn texts_of(rule: Rule) -> List<Text> {
+  var texts = rule.tests.map(check => {
+    (:sender_contains(text)
+      | :sender_is(text)
+      | :subject_contains(text)
+      | :subject_is(text)
+      | :has_label(text)) = check
+    Text(text)
+  })
+
+  texts.extend(rule.labels)
+  if rule.folder is some(folder) { texts.push(folder) }
+  texts
+}
+
+test "text is loaded as it's typed, unless it opens with the wrong quote" (
+  rest: List<Glyph>,
+  is_quoted: Bool,
+) {
+  (slot, first) = (each(Slot.all), each(Glyph.all))
+  text = first.text + rest.map(glyph => glyph.text).join("")
+  typed = if is_quoted { "\"{text}\"" } else { text }
+  line = "{text}: {slot.before}{each(" ", "\t\u{a0}")}{typed}{slot.after}"
+  if first.is_quote and not is_quoted {
+    expect refusal(line).contains("straight double quotes")
+  } else {
+    rule = parse(line)
+    expect rule.name == text and texts_of(rule).filter(other => other != "x") == [text]
+  }
+}

@@ -14,6 +14,8 @@ table Piece | text: Str {
   colon     | ":"
   comma     | ","
   quote     | "\""
+  single    | "'"
+  curly     | "“"
   backslash | "\\"
   mark      | "\u{feff}"
 }
