@@ -26,6 +26,7 @@
    the ones that intercepted its messages.
 7. Every message in a Maildir's `cur` and `new` becomes exactly one sample, and nothing else in it
    does.
+8. A rule is never loaded with a mistaken opening quote as part of its text.
 
 ## Other rules
 - Names of rules have to differ, whatever their case, and can't hold a colon.
@@ -35,7 +36,9 @@
 - Accents count in tests. Labels are shown in lower case, and folder names are compared exactly.
 - A sender or subject that's wrapped over several lines has one space at each break.
 - A tab, a no-break space or any other kind counts as a space, in rules and in what they test.
-- In quotes, `\"` is a quote and `\\` is a backslash. Single and curly quotes are ordinary letters.
+- In quotes, `\"` is a quote and `\\` is a backslash.
+- A test's text, a label or a folder that begins with one of `'` `‘` `’` `“` `”` `„` is an error, unless
+  it's in straight double quotes. Anywhere else, even in names and comments, those are ordinary letters.
 - A rule is still a thief if it files the message in the folder that its victim would have.
 - To find whom a stop intercepted, the message is run on as if no rule stopped it. So a stop is
   blamed for a rule that only lacked a label from another stopped rule. Only the first stop is blamed.

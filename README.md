@@ -42,6 +42,8 @@ actions can be left out. Indent a rule to nest it under the test of the one abov
   `sender contains` searches the name too.
 - The actions are `label NAME`, `file FOLDER` and `stop`. The first rule to file a message keeps it,
   and later ones still run until one stops it. A message that nothing files stays in Inbox.
+- Only straight double quotes make quoted text. A word that opens with a single or a curly quote is
+  refused, so to look for one, put it inside them, as in `"'sale'"`.
 - A rule *steals* a message if it files it before a later rule that would have, or stops it before
   a later rule that would have matched. "Would have" means if no rule had stopped the message.
 
@@ -84,6 +86,7 @@ screen shows, and the text that's saved.
   model, on generated rules, moves and pins.
 - Files with generated wordings, comments, indentation and line endings are read, reordered, written
   and read again. Saving is also tried under crashes and disk faults.
+- Rules with single and curly quotes in generated places are read or refused.
 - Mailboxes with generated separators, bodies and wrapped headers are read.
 - Maildirs and other folders with generated layouts are read.
 - The built program is run on 300 rules and 20,000 messages.

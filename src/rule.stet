@@ -105,6 +105,10 @@ fn parse_text(edit input: scan.Scanner) -> Text {
   if not eat_mark(edit input, "\"") {
     word = eat_word(edit input)
     if word.is_empty() { fail expected("a word, or text in double quotes") }
+    if wrong_quotes.any(mark => word.starts_with(mark)) {
+      fail BadRule { reason: "use straight double quotes, since {word} opens with another kind" }
+    }
+
     return word
   }
 
@@ -121,6 +125,9 @@ fn parse_text(edit input: scan.Scanner) -> Text {
     }
   }
 }
+
+// A word that opens with one of these was meant to be quoted, so it wouldn't match as it stands.
+const wrong_quotes: List<Text> = ["'", "‘", "’", "“", "”", "„"]
 
 const quote_or_escape = ascii_set("\"\\")
 

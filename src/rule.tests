@@ -44,6 +44,7 @@ test "a mistake is refused with its reason" {
   expect refusal("A: if subject is two words") == "expected `and` or `then` after a test"
   expect refusal("A: if subject is") == "expected a word, or text in double quotes"
   expect refusal(`A: if subject is "x`) == "expected a closing quote"
+  expect refusal("A: file “X”") == "use straight double quotes, since “X” opens with another kind"
   expect refusal("A: file X stop") == "expected a comma between actions"
   expect refusal("A: file X, file Y") == "a rule can file a message in only one folder"
   expect refusal("A: stop, label x") == "`stop` has to be the last action"
