@@ -1,3 +1,6 @@
+import ./route
+import ./rules_file
+
 fn read_all(text: [u8]) -> List<Message> {
   var reader = Reader.new()
   for line in text.split('\n') { reader.add_line(line) }
@@ -171,4 +174,21 @@ test "the samples are exactly the messages that were stored, however they're set
 
 test "prose alone is never mail" (lines: List<Prose>) {
   expect read_all(lines.map(line => line.text).join("\n") + "\nBye") fails NotMail {}
+}
+
+fn folder_of(sample: Message, rules: Str) -> Text {
+  route.replay(rules_file.parse(rules).0.entries, sample).folder
+}
+
+test "a From field with a space before its colon doesn't separate messages" {
+  [sample] = read_all("From : a@x.example\nSubject: Hi\n\nBody") else panic("there's one message")
+  expect sample.subject == "Hi"
+  expect folder_of(sample, "A: if sender is a@x.example then file A") == "A"
+}
+
+test "a last field that's wrapped with no indent is whole, and so are those above it" {
+  header = "From: Ann{each("\n", " ")}<a@x.example>\nSubject: Your{each("\n", " ")}invoice"
+  [sample] = read_all("{each("", envelope)}{header}\n\nBody") else panic("there's one message")
+  expect sample.subject == "Your invoice" and sample.sender == "Ann <a@x.example>"
+  expect folder_of(sample, "Bills: if subject contains invoice then file Bills") == "Bills"
 }
