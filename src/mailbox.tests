@@ -192,3 +192,70 @@ test "a last field that's wrapped with no indent is whole, and so are those abov
   expect sample.subject == "Your invoice" and sample.sender == "Ann <a@x.example>"
   expect folder_of(sample, "Bills: if subject contains invoice then file Bills") == "Bills"
 }
+
+table Name | text: Str {
+  sender   | "From"
+  subject  | "SUBJECT"
+  to       | "To"
+  other    | "X-Note"
+  accented | "Objét"
+}
+
+table Padding | text: Str {
+  tight       | ""
+  space       | " "
+  wide        | "  \t"
+  tab         | "\t"
+  no_break    | " \u{a0}"
+}
+
+// None of these starts a field or a message, even at the start of a line.
+table Words     | text: Str {
+  word          | "invoice"
+  address       | "<a@x.example>"
+  late_colon    | "due at 10:30"
+  like_envelope | "From here"
+  spaced_oddly  | "due\u{a0}date: soon"
+}
+
+type Wraps = List<(Wrap, Words)> where it.size <= 3
+type DrawnField { name: Name, padding: Padding, is_dated: Bool, wraps: Wraps }
+type DrawnHeader = List<DrawnField> where it.size <= 5
+type Untidy { header: DrawnHeader, has_body: Bool }
+
+// Returns the message's text, and the sample that it stands for.
+fn Untidy.written(self) -> (Text, Message) {
+  var text = "", values = Map<Name, Text>()
+  for field in @header {
+    var value: Text = if field.is_dated { "Ann Mon Jan  4 09:00:00 2027" } else { "Ann" }
+    text.add("{field.name.text}{field.padding.text}: {value}")
+    for (wrap, words) in field.wraps {
+      text.add("{wrap.text}{words.text}")
+      value.add(" {words.text}")
+    }
+
+    text.add("\n")
+
+    // Of two fields with one name, the first counts.
+    if not values.has(field.name) { values[field.name] = value }
+  }
+
+  if @has_body { text.add("\nFrom : no@x.example\nSubject: no\n") }
+  (text, Message.new(values.get(:sender) else "", values.get(:subject) else ""))
+}
+
+test "every field of a header is read whole, whatever is around it" (letters: List<Untidy>) {
+  var mbox = "", samples = List<Message>()
+  for letter in letters {
+    (text, sample) = letter.written()
+    if not sample.sender.is_empty() or not sample.subject.is_empty() {
+      expect read_all(text) == [sample]
+      expect read_all("From x\n{text}") == [sample]
+    }
+
+    mbox.add(envelope + text)
+    samples.push(sample)
+  }
+
+  expect read_all(mbox) == samples
+}
