@@ -27,6 +27,7 @@
 7. Every message in a Maildir's `cur` and `new` becomes exactly one sample, and nothing else in it
    does.
 8. A rule is never loaded with a mistaken opening quote as part of its text.
+9. A wrapped line in a header never hides the fields below it.
 
 ## Other rules
 - Names of rules have to differ, whatever their case, and can't hold a colon.
@@ -34,7 +35,11 @@
 - A rule with actions can have rules nested under it. Its own actions come first.
 - A shared test with no actions fires whenever a message reaches it and passes.
 - Accents count in tests. Labels are shown in lower case, and folder names are compared exactly.
-- A sender or subject that's wrapped over several lines has one space at each break.
+- A header runs to the first empty line, or the end of its message. In it, an unindented line that
+  begins with one word, any spaces and a colon starts a field. Any other line continues the field
+  above, after one space. Of two fields with one name, the first counts.
+- Text that doesn't begin with a field isn't a header, except below a dated `From ` line. There the
+  lines above the first field are passed over.
 - A tab, a no-break space or any other kind counts as a space, in rules and in what they test.
 - In quotes, `\"` is a quote and `\\` is a backslash.
 - A test's text, a label or a folder that begins with one of `'` `‘` `’` `“` `”` `„` is an error, unless
@@ -61,5 +66,6 @@
   samples at all, or no rules.
 - In an mbox, a message starts at each line like `From SENDER Mon Jan  4 09:00:00 2027`. Any other
   `From ` line starts one only after a blank line, and if a header with From, To or Subject follows.
+  `From`, any spaces and a colon begin a field, and never separate messages.
 - The exit code is 0 after `q`, 1 for bad input or a failed save, 2 for a wrong command line, and 130
   after Ctrl-C.

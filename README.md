@@ -47,6 +47,10 @@ actions can be left out. Indent a rule to nest it under the test of the one abov
 - A rule *steals* a message if it files it before a later rule that would have, or stops it before
   a later rule that would have matched. "Would have" means if no rule had stopped the message.
 
+## Limits
+- A header runs to the first blank line, so a body with no blank line before it is read as header.
+  Its text may then join the sender or the subject.
+
 ## What's proved
 These hold for any rules and samples, once they've been read. None of them rules out a panic.
 
@@ -87,6 +91,6 @@ screen shows, and the text that's saved.
 - Files with generated wordings, comments, indentation and line endings are read, reordered, written
   and read again. Saving is also tried under crashes and disk faults.
 - Rules with single and curly quotes in generated places are read or refused.
-- Mailboxes with generated separators, bodies and wrapped headers are read.
+- Mailboxes with generated separators, bodies, and wrapped or untidy headers are read.
 - Maildirs and other folders with generated layouts are read.
 - The built program is run on 300 rules and 20,000 messages.

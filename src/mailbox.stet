@@ -1,6 +1,6 @@
 // Reads an mbox file, or a file of one message, a line at a time. Bodies aren't kept, so a mailbox
 // may be larger than memory.
-import extra/mime
+import unicode
 import ./message { Message }
 
 pub data NotMail {}
@@ -11,10 +11,13 @@ type Opening = start_of_file | dated_line | undated_line
 
 type Position = at_start | in_header(Opening) | in_body | after_blank_line
 
+// `name` is in lower case. `value` has no space at either end, and one at each line break.
+type Field { name: Text, value: List<u8> }
+
 pub type Reader {
   position: Position = :at_start,
   is_mbox: Bool = false,
-  header: List<u8> = [],
+  header: List<Field> = [],
   messages: List<Message> = [],
 }
 
@@ -34,9 +37,8 @@ pub fn Reader.add_line(edit self, line: [u8]) {
       @position = :in_header(:start_of_file)
       @add_header_line(line)
     }
-    :in_header(_) if line.is_empty() => {
-      // By this blank line, the parser tells a field that's wrapped with no indent from a body.
-      @header.push('\n')
+    // A file that was converted to CR LF twice has a CR left on each line.
+    :in_header(_) if line.is_empty() or line == "\r" => {
       @end_header()
       @position = :after_blank_line
     }
@@ -57,6 +59,7 @@ pub fn Reader.finish(edit self) -> List<Message> {
 // Returns none unless `line` may start a message of an mbox.
 fn Reader.opening(self, line: [u8]) -> Opening? {
   if not line.starts_with("From ") or not (@is_mbox or @position is :at_start) { return none }
+  if parse_field(line) is not none { return none }
   if is_dated(line) { return :dated_line }
   if @position is :at_start | :after_blank_line { :undated_line } else { none }
 }
@@ -79,20 +82,33 @@ fn is_dated(line: [u8]) -> Bool {
   false
 }
 
-fn Reader.add_header_line(edit self, line: [u8]) {
-  // Mail that has been through another mailbox may still have that one's From line, quoted.
-  if @header.is_empty() and line.starts_with(">From ") { return }
+// Returns none unless `line` begins with one word, any spaces and a colon.
+fn parse_field(line: [u8]) -> Field? {
+  (before, some(value)) = line.cut(':') else return none
+  text = before.utf8_lossy()
+  (name, gap) = unicode.split_prefix_where(text, char => not char.is_space())
+  if name.is_empty() or not unicode.trim(gap).is_empty() { return none }
+  Field { name: name.lower_ascii(), value: trimmed(value) }
+}
 
-  // A wrapped line is joined by one space, whatever the mailer indented it with.
-  if not @header.is_empty() and line.first() is some(' ' | '\t') {
-    @header.truncate(@header.trim_end().size)
-    @header.push(' ')
-    @header.extend(line.trim_start())
-  } else {
-    @header.extend(line)
+// Old mail may not be UTF-8, and then only ASCII's spaces are known.
+fn trimmed(bytes: [u8]) -> [u8] {
+  if bytes.utf8() is some(text) { unicode.trim(text).bytes } else { bytes.trim() }
+}
+
+fn Reader.add_header_line(edit self, line: [u8]) {
+  if parse_field(line) is some(field) { return @header.push(field) }
+  if edit @header.last() is some(above) {
+    more = trimmed(line)
+    if not above.value.is_empty() and not more.is_empty() { above.value.push(' ') }
+    return above.value.extend(more)
   }
 
-  @header.push('\n')
+  // Mail that has been through another mailbox may still have that one's From line, maybe quoted.
+  if line.starts_with(">From ") or line.starts_with("From ") { return }
+
+  // What begins with no field is prose, unless a dated line has shown that it's a message.
+  if @position is not :in_header(:dated_line) { @end_header() }
 }
 
 // If a header is being read, keeps its message. One that isn't mail's was part of a body, unless
@@ -100,13 +116,13 @@ fn Reader.add_header_line(edit self, line: [u8]) {
 fn Reader.end_header(edit self) {
   :in_header(opening) = @position else return
   @position = :in_body
-  headers = mime.Headers.parse(replace(edit @header, []))
-  from = headers.get("from")
-  subject = headers.get("subject")
+  header = replace(edit @header, [])
+  from = value_of(header, "from")
+  subject = value_of(header, "subject")
   is_mail = from is not none or subject is not none or match opening {
     :start_of_file => false
     :dated_line => true
-    :undated_line => headers.get("to") is not none
+    :undated_line => value_of(header, "to") is not none
   }
 
   if is_mail {
@@ -114,4 +130,9 @@ fn Reader.end_header(edit self) {
   } else if @messages.is_empty() {
     fail NotMail {}
   }
+}
+
+fn value_of(header: [Field], name: Str) -> [u8]? {
+  field = try header.first_where(field => field.name == name)
+  field.value
 }

@@ -259,3 +259,31 @@ test "every field of a header is read whole, whatever is around it" (letters: Li
 
   expect read_all(mbox) == samples
 }
+
+test "a line starts a field only if it's unindented, with one word before its colon" {
+  expect subjects("Subject: Your\nRe : invoice\nagain\n\nHi") == ["Your"]
+  expect subjects("Subject: Your\n Re: invoice\n\nHi") == ["Your Re: invoice"]
+  expect subjects("Subject: Your\n: invoice\n\nHi") == ["Your : invoice"]
+  expect subjects("Subject: Your\u{a0}\n\u{a0}Re: invoice\n\nHi") == ["Your Re: invoice"]
+}
+
+test "a body with no blank line before it is read as header" {
+  expect subjects("Subject: Hi\nPay up\n") == ["Hi Pay up"]
+}
+
+test "a line above the first field hides nothing in a message, and makes no prose into one" {
+  stray = each("by b\n", " by b\n")
+  expect subjects("{envelope}{stray}Subject: one\n") == ["one"]
+  expect subjects("From a\nFrom b\nSubject: one\n\nFrom Ann\n{stray}Subject: no\n") == ["one"]
+  expect read_all("{stray}Subject: no\n") fails NotMail {}
+}
+
+test "a header still ends at a blank line that has a CR left on it" {
+  expect subjects("Subject: Your\r\ninvoice\r\n\r\nPay up\r\n") == ["Your invoice"]
+}
+
+test "a wrapped field needn't be UTF-8" {
+  [sample] = read_all(concat(["Subject: Caf", [0xe9], " \n\tbill ", [0xe0], " \n"]))
+    else panic("there's one message")
+  expect sample.subject == "Café bill à"
+}
