@@ -1,19 +1,9 @@
 # Notes
 
 ## Open questions about the spec
-- **Which rule wins when two file one message?** The spec lists filing and stopping as separate
-  actions, so filing doesn't stop anything. The first rule to file a message keeps it, and later
-  rules may still label it.
-- **Does a rule fire if it matches a message that's already filed?** Only if it also labels or
-  stops. A rule that only files has then been intercepted, and may be reported as unused.
-- **Should pins outlast a run?** The spec saves only the order, so they don't.
-- **Should a stop be blamed when a label is late too?** With `Halt: stop`, then a rule that tests a
-  label, then the rule that adds it, the middle rule is told only that its label comes later. Halt
-  is named once the label has been moved up.
-- **Should a new order survive a closed terminal?** Only `q` saves. After a hangup the order is
-  printed to a terminal that's gone. Keeping it would mean saving unasked, or writing a second file.
-- **Should a whole message that's quoted in a body count as a sample?** It does if the mbox leaves
-  its `From ` line unescaped, as those that rely on Content-Length do. That field is ignored.
+- **Is a file in a Maildir always one message?** It's read as any file in a folder is, so one that
+  begins with a `From ` line is an mbox. A message that's quoted in it with an unescaped `From ` line
+  is then a second sample, against rule 7. Ordinary Maildir files don't begin with such a line.
 
 ## Rules that must always hold
 1. A rule sees only the labels that were added before its turn.
@@ -32,6 +22,10 @@
 ## Other rules
 - Names of rules have to differ, whatever their case, and can't hold a colon.
 - A rule has at most one `file`, and `stop` comes last. A stop ends all processing, even if nested.
+- Filing doesn't stop anything. The first rule to file a message keeps it, and later rules may still
+  label it.
+- A rule that matches a message that's already filed fires only if it also labels or stops. One that
+  only files has been intercepted, and may be reported as unused.
 - A rule with actions can have rules nested under it. Its own actions come first.
 - A shared test with no actions fires whenever a message reaches it and passes.
 - Accents count in tests. Labels are shown in lower case, and folder names are compared exactly.
@@ -49,13 +43,14 @@
   blamed for a rule that only lacked a label from another stopped rule. Only the first stop is blamed.
 - A rule that misses a message only because a label is added after its test is told so, with the
   name of the first rule that adds it. Stops are ignored here too, so one may still be in the way.
+  The late label is named first, and that stop only once the label has been moved up.
 - Up and down never leave a shared test. A rule that's nested goes last under its new test, and one
   that's taken out goes just after its old one.
-- A pinned message stays pinned after a confirmed move.
+- A pinned message stays pinned after a confirmed move. Pins last one run.
 - Saving keeps each rule's wording, and the comments and blank lines above it move with it. Comments
   at the top that a blank line sets apart stay there. Indentation and line endings are made uniform.
   A file gains a byte order mark only if the name that ends up at its top begins with one.
-- The file isn't written if the order ends up the same, or if something else changed it meanwhile.
+- Only `q` saves, and not if the order ends up the same, or something else changed the file meanwhile.
   A new order that isn't saved, whether after a failure, Ctrl-C or a signal, is printed instead.
 - In a folder of messages, hidden files and subfolders are passed over. Any other file that isn't
   mail is an error. A link there is an error if it leads to a folder, or out of the one that it's in.
@@ -67,5 +62,7 @@
 - In an mbox, a message starts at each line like `From SENDER Mon Jan  4 09:00:00 2027`. Any other
   `From ` line starts one only after a blank line, and if a header with From, To or Subject follows.
   `From`, any spaces and a colon begin a field, and never separate messages.
+- A message that's quoted in an mbox with its `From ` line unescaped is a sample, if that line starts
+  one as above. Content-Length is ignored.
 - The exit code is 0 after `q`, 1 for bad input or a failed save, 2 for a wrong command line, and 130
   after Ctrl-C.

@@ -50,6 +50,9 @@ actions can be left out. Indent a rule to nest it under the test of the one abov
 ## Limits
 - A header runs to the first blank line, so a body with no blank line before it is read as header.
   Its text may then join the sender or the subject.
+- A whole message that's quoted in a body counts as a sample if the mbox leaves its `From ` line
+  unescaped, as those that rely on Content-Length do.
+- Only `q` saves. If the terminal is closed first, the new order is lost.
 
 ## What's proved
 These hold for any rules and samples, once they've been read. None of them rules out a panic.
