@@ -11,8 +11,11 @@ type Opening = start_of_file | dated_line | undated_line
 
 type Position = at_start | in_header(Opening) | in_body | after_blank_line
 
-// `name` is in lower case. `value` has no space at either end, and one at each line break.
-type Field { name: Text, value: List<u8> }
+type FieldName = from | subject | to | other
+
+// `value` has no space at either end, and one at each line break. Most of a header is `other`
+// fields, whose values are left empty to save time.
+type Field { name: FieldName, value: List<u8> = [] }
 
 pub type Reader {
   position: Position = :at_start,
@@ -86,9 +89,10 @@ fn is_dated(line: [u8]) -> Bool {
 fn parse_field(line: [u8]) -> Field? {
   (before, some(value)) = line.cut(':') else return none
   text = before.utf8_lossy()
-  (name, gap) = unicode.split_prefix_where(text, char => not char.is_space())
-  if name.is_empty() or not unicode.trim(gap).is_empty() { return none }
-  Field { name: name.lower_ascii(), value: trimmed(value) }
+  (word, gap) = unicode.split_prefix_where(text, char => not char.is_space())
+  if word.is_empty() or not unicode.trim(gap).is_empty() { return none }
+  name = FieldName.all.first_where(known => word.equals_no_case_ascii(known.name)) else :other
+  if name is :other { Field { name } } else { Field { name, value: trimmed(value) } }
 }
 
 // Old mail may not be UTF-8, and then only ASCII's spaces are known.
@@ -99,6 +103,7 @@ fn trimmed(bytes: [u8]) -> [u8] {
 fn Reader.add_header_line(edit self, line: [u8]) {
   if parse_field(line) is some(field) { return @header.push(field) }
   if edit @header.last() is some(above) {
+    if above.name is :other { return }
     more = trimmed(line)
     if not above.value.is_empty() and not more.is_empty() { above.value.push(' ') }
     return above.value.extend(more)
@@ -117,12 +122,12 @@ fn Reader.end_header(edit self) {
   :in_header(opening) = @position else return
   @position = :in_body
   header = replace(edit @header, [])
-  from = value_of(header, "from")
-  subject = value_of(header, "subject")
+  from = value_of(header, :from)
+  subject = value_of(header, :subject)
   is_mail = from is not none or subject is not none or match opening {
     :start_of_file => false
     :dated_line => true
-    :undated_line => value_of(header, "to") is not none
+    :undated_line => value_of(header, :to) is not none
   }
 
   if is_mail {
@@ -132,7 +137,7 @@ fn Reader.end_header(edit self) {
   }
 }
 
-fn value_of(header: [Field], name: Str) -> [u8]? {
+fn value_of(header: [Field], name: FieldName) -> [u8]? {
   field = try header.first_where(field => field.name == name)
   field.value
 }
