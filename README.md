@@ -96,4 +96,4 @@ screen shows, and the text that's saved.
 - Rules with single and curly quotes in generated places are read or refused.
 - Mailboxes with generated separators, bodies, and wrapped or untidy headers are read.
 - Maildirs and other folders with generated layouts are read.
-- The built program is run on 300 rules and 20,000 messages.
+- The built program is run on 300 rules and 40,000 messages, half of them in a Maildir.

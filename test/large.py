@@ -1,5 +1,6 @@
 #!/usr/bin/env python3
-# Moves a rule among 300 with 20,000 samples loaded, and checks the order that's saved.
+# Moves a rule among 300 with 20,000 samples from an mbox and as many from a Maildir, and checks the
+# order that's saved.
 import fcntl, os, pty, re, select, struct, subprocess, termios, time
 
 RULES, MESSAGES = 300, 20_000
@@ -14,15 +15,19 @@ for n in range(RULES // 3):
 catch_all = "Everything: file Archive\n"
 with open("rules", "w") as file:
     file.write(catch_all + "".join(rules))
+os.makedirs("maildir/cur")
+os.makedirs("maildir/new")
 with open("mail", "w") as file:
     for n in range(MESSAGES):
-        file.write(f"From x\nFrom: Ann <ann@team{n % 100}.example>\nSubject: Topic {n % 7}\n\n")
-        file.write("A line of the body.\n" * 100 + "\n")
+        header = f"From: Ann <ann@team{n % 100}.example>\nSubject: Topic {n % 7}\n\n"
+        file.write("From x\n" + header + "A line of the body.\n" * 100 + "\n")
+        with open(f"maildir/cur/{n}:2,S" if n % 3 else f"maildir/new/{n}", "w") as letter:
+            letter.write(header + "A line of the body.\n")
 
 terminal, child_side = pty.openpty()
 fcntl.ioctl(child_side, termios.TIOCSWINSZ, struct.pack("HHHH", 24, 100, 0, 0))
 child = subprocess.Popen(
-    [os.environ["PROGRAM"], "rules", "mail"],
+    [os.environ["PROGRAM"], "rules", "mail", "maildir"],
     stdin=child_side, stdout=child_side, stderr=child_side,
     start_new_session=True, preexec_fn=lambda: fcntl.ioctl(0, termios.TIOCSCTTY, 0),
 )
@@ -39,8 +44,8 @@ def press(keys, expected):
 
 
 try:
-    press("", f"({MESSAGES})")
-    refiled = sum(n % 100 == 0 and n % 7 == 0 for n in range(MESSAGES))
+    press("", f"({2 * MESSAGES})")
+    refiled = 2 * sum(n % 100 == 0 and n % 7 == 0 for n in range(MESSAGES))
     press("J", f"{refiled} messages changed folder")
     press("r", "Unused on these samples")
     press("qq", "saved the new order")
