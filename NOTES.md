@@ -2,8 +2,8 @@
 
 ## Open questions about the spec
 - **Is a file in a Maildir always one message?** It's read as any file in a folder is, so one that
-  begins with a `From ` line is an mbox. A message that's quoted in it with an unescaped `From ` line
-  is then a second sample, against rule 7. Ordinary Maildir files don't begin with such a line.
+  begins with a `From ` line is an mbox. A message that's quoted in it with an unescaped `From `
+  line is then a second sample, against rule 7. Ordinary Maildir files don't begin with such a line.
 
 ## Rules that must always hold
 1. A rule sees only the labels that were added before its turn.
@@ -36,8 +36,9 @@
   lines above the first field are passed over.
 - A tab, a no-break space or any other kind counts as a space, in rules and in what they test.
 - In quotes, `\"` is a quote and `\\` is a backslash.
-- A test's text, a label or a folder that begins with one of `'` `‘` `’` `“` `”` `„` is an error, unless
-  it's in straight double quotes. Anywhere else, even in names and comments, those are ordinary letters.
+- A test's text, a label or a folder that begins with one of `'` `‘` `’` `“` `”` `„` is an error,
+  unless it's in straight double quotes. Anywhere else, even in names and comments, those are
+  ordinary letters.
 - A rule is still a thief if it files the message in the folder that its victim would have.
 - To find whom a stop intercepted, the message is run on as if no rule stopped it. So a stop is
   blamed for a rule that only lacked a label from another stopped rule. Only the first stop is blamed.
@@ -50,11 +51,14 @@
 - Saving keeps each rule's wording, and the comments and blank lines above it move with it. Comments
   at the top that a blank line sets apart stay there. Indentation and line endings are made uniform.
   A file gains a byte order mark only if the name that ends up at its top begins with one.
-- Only `q` saves, and not if the order ends up the same, or something else changed the file meanwhile.
-  A new order that isn't saved, whether after a failure, Ctrl-C or a signal, is printed instead.
+- Only `q` saves, and not if the order ends up the same, or something else changed the file
+  meanwhile. A new order that isn't saved, whether after a failure, Ctrl-C or a signal, is printed
+  instead.
 - In a folder of messages, hidden files and subfolders are passed over. Any other file that isn't
-  mail is an error. A link there is an error if it leads to a folder, or out of the one that it's in.
-- A Maildir's `cur` and then its `new`, if it has one, are each read as a folder of messages.
+  mail is an error. A link there is an error if it leads to a folder, or out of the one that it's
+  in.
+- A Maildir's `cur` and then its `new`, if it has one, are each read as a folder of messages. Either
+  may be a link, but not one that leads out of the Maildir.
 - Any other folder that gives no message, but has a subfolder that isn't hidden, is an error,
   whatever the other sources hold.
 - An empty file, an empty folder and an empty Maildir are empty mailboxes. It's an error to have no
@@ -62,7 +66,7 @@
 - In an mbox, a message starts at each line like `From SENDER Mon Jan  4 09:00:00 2027`. Any other
   `From ` line starts one only after a blank line, and if a header with From, To or Subject follows.
   `From`, any spaces and a colon begin a field, and never separate messages.
-- A message that's quoted in an mbox with its `From ` line unescaped is a sample, if that line starts
-  one as above. Content-Length is ignored.
+- A message that's quoted in an mbox with its `From ` line unescaped is a sample, if that line
+  starts one as above. Content-Length is ignored.
 - The exit code is 0 after `q`, 1 for bad input or a failed save, 2 for a wrong command line, and 130
   after Ctrl-C.
