@@ -1,9 +1,8 @@
 # Notes
 
 ## Open questions about the spec
-- **Is a file in a Maildir always one message?** It's read as any file in a folder is, so one that
-  begins with a `From ` line is an mbox. A message that's quoted in it with an unescaped `From `
-  line is then a second sample, against rule 7. Ordinary Maildir files don't begin with such a line.
+- **How old is a pin that replaces another?** It counts as new, so it's saved last. But age alone
+  isn't a difference: if every pin ends up as it was loaded, and so does the order, `q` saves nothing.
 
 ## Rules that must always hold
 1. A rule sees only the labels that were added before its turn.
@@ -18,6 +17,9 @@
    does.
 8. A rule is never loaded with a mistaken opening quote as part of its text.
 9. A wrapped line in a header never hides the fields below it.
+10. An offered fix files the message in its pin's folder and misfiles no other. One is offered
+    whenever there is one.
+11. Saving and loading never lose or alter a pin.
 
 ## Other rules
 - Names of rules have to differ, whatever their case, and can't hold a colon.
@@ -47,18 +49,32 @@
   The late label is named first, and that stop only once the label has been moved up.
 - Up and down never leave a shared test. A rule that's nested goes last under its new test, and one
   that's taken out goes just after its old one.
-- A pinned message stays pinned after a confirmed move. Pins last one run.
+- A pin names a folder, and covers every sample with the same sender and subject, ignoring case and
+  kind of space. `p` on any of them removes it, even if they're misfiled. No move changes a pin.
+- `w` lists Inbox and then every other folder that a rule files in, once each, alphabetically.
+- A move that changes a pinned message's folder needs `y` even if that's towards its pin's folder.
+- A fix takes one rule up or down any number of places, and only the final order counts. It may take
+  a sample that's already misfiled to another wrong folder.
+- The fix that's offered refiles the fewest samples. Ties go to the fewest places, then to upward,
+  then to the rule that's higher now. A place is one press of `K` or `J`.
+- The report begins with the misfiled samples, and ends with the pins that cover no sample. Either
+  part is left out if it's empty.
+- Pins end the rules file, oldest first, below a line `[pins]`, which is left out if there are none.
+  Each kind of space in a pin's sender or subject is written as a plain one.
+- Blank lines below `[pins]` are ignored, and aren't saved. Any other line that isn't a pin is an
+  error, even a comment, and so is a blank folder or a second pin for one sender and subject.
 - Saving keeps each rule's wording, and the comments and blank lines above it move with it. Comments
   at the top that a blank line sets apart stay there. Indentation and line endings are made uniform.
   A file gains a byte order mark only if the name that ends up at its top begins with one.
-- Only `q` saves, and not if the order ends up the same, or something else changed the file
-  meanwhile. A new order that isn't saved, whether after a failure, Ctrl-C or a signal, is printed
-  instead.
+- Only `q` saves, and not if the order and the pins end up the same, or something else changed the
+  file meanwhile. If a change isn't saved, whether after a failure, Ctrl-C or a signal, the rules
+  and the pins are printed instead.
 - In a folder of messages, hidden files and subfolders are passed over. Any other file that isn't
   mail is an error. A link there is an error if it leads to a folder, or out of the one that it's
   in.
-- A Maildir's `cur` and then its `new`, if it has one, are each read as a folder of messages. Either
-  may be a link, but not one that leads out of the Maildir.
+- A Maildir's `cur` and then its `new`, if it has one, are each read as a folder of messages, except
+  that a file there is never more than one message, whatever `From ` lines it holds. Either may be a
+  link, but not one that leads out of the Maildir.
 - Any other folder that gives no message, but has a subfolder that isn't hidden, is an error,
   whatever the other sources hold.
 - An empty file, an empty folder and an empty Maildir are empty mailboxes. It's an error to have no
