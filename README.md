@@ -12,8 +12,8 @@ In that example, invoices land in Newsletters. Select Invoices to see why, press
 it above the thief, and press `q` to save the order in the rules file.
 
 After the rules, name any number of mbox files, files of one message, folders of those, or Maildirs.
-A Maildir is a folder with a subfolder named `cur`, and only its `cur` and `new` are read. No other
-subfolders are, so name each one that you want.
+A Maildir is a folder with a subfolder named `cur`, and only its `cur` and `new` are read, with
+each file as one message. No other subfolders are read, so name each one that you want.
 
 | Key | What it does |
 |-|-|
@@ -50,7 +50,7 @@ actions can be left out. Indent a rule to nest it under the test of the one abov
 ## Limits
 - A header runs to the first blank line, so a body with no blank line before it is read as header.
   Its text may then join the sender or the subject.
-- A whole message that's quoted in a body counts as a sample if the mbox leaves its `From ` line
+- A whole message that's quoted in a body counts as a sample if an mbox leaves its `From ` line
   unescaped, as those that rely on Content-Length do.
 - Only `q` saves. If the terminal is closed first, the new order is lost.
 

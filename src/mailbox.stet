@@ -17,20 +17,24 @@ type FieldName = from | subject | to | other
 // fields, whose values are left empty to save time.
 type Field { name: FieldName, value: List<u8> = [] }
 
+// How many messages a file may hold. Only a file of `many` can be an mbox.
+pub type Capacity = one | many
+
 pub type Reader {
+  capacity: Capacity,
   position: Position = :at_start,
   is_mbox: Bool = false,
   header: List<Field> = [],
   messages: List<Message> = [],
 }
 
-pub fn Reader.new() -> Reader { Reader {} }
+pub fn Reader.new(capacity: Capacity) -> Reader { Reader { capacity } }
 
 // `line` has no line ending.
 pub fn Reader.add_line(edit self, line: [u8]) {
   if @opening(line) is some(opening) {
     @end_header()
-    (@is_mbox, @position) = (true, :in_header(opening))
+    (@is_mbox, @position) = (@capacity is :many, :in_header(opening))
     return
   }
 

@@ -1,8 +1,8 @@
 import ./route
 import ./rules_file
 
-fn read_all(text: [u8]) -> List<Message> {
-  var reader = Reader.new()
+fn read_all(text: [u8], capacity: Capacity = :many) -> List<Message> {
+  var reader = Reader.new(capacity)
   for line in text.split('\n') { reader.add_line(line) }
   reader.finish()
 }
@@ -286,4 +286,19 @@ test "a wrapped field needn't be UTF-8" {
   [sample] = read_all(concat(["Subject: Caf", [0xe9], " \n\tbill ", [0xe0], " \n"]))
     else panic("there's one message")
   expect sample.subject == "Café bill à"
+}
+
+table Separator | text: Str {
+  nothing       | ""
+  undated       | "From a\n"
+  dated         | "From a@x.example Mon Jan  4 09:00:00 2027\n"
+}
+
+test "a file of one message is one sample, whatever From lines it holds" (
+  first: Separator,
+  quoted: List<(Separator, BodyLine)>,
+) {
+  var text = "{first.text}Subject: Outer\n\n"
+  for (separator, line) in quoted { text.add("{separator.text}Subject: Inner\n{line.text}\n") }
+  expect read_all(text, :one).map(sample => sample.subject) == ["Outer"]
 }

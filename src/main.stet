@@ -9,7 +9,7 @@ import system
 import terminal
 import extra/term_ui as ui
 import ./app { App }
-import ./mailbox
+import ./mailbox { Capacity }
 import ./message { Message }
 import ./outline { Outline }
 import ./rules_file { Layout }
@@ -105,9 +105,9 @@ fn load_messages(sources: [cli.File]) -> List<Message> {
 }
 
 fn read_source(path: Path) -> List<Message> {
-  if not is_folder(path) { return read_mailbox(path) }
+  if not is_folder(path) { return read_mailbox(path, :many) }
   if is_folder("{path}/cur") { return read_maildir(path) }
-  messages = read_folder(path)
+  messages = read_folder(path, :many)
 
   // The user must have meant the mail that's further down, and its rules would be called unused.
   if messages.is_empty() and visible_entries(path).any(entry => entry.stat.kind is :folder) {
@@ -120,15 +120,17 @@ fn read_source(path: Path) -> List<Message> {
 }
 
 fn read_maildir(path: Path) -> List<Message> {
-  var messages = read_folder("{path}/cur")
-  if is_folder("{path}/new") { messages.append(read_folder("{path}/new")) }
+  var messages = read_folder("{path}/cur", :one)
+  if is_folder("{path}/new") { messages.append(read_folder("{path}/new", :one)) }
   messages
 }
 
-fn read_folder(path: Path) -> List<Message> {
+fn read_folder(path: Path, per_file: Capacity) -> List<Message> {
   var messages = List<Message>()
   for entry in visible_entries(path) {
-    if entry.stat.kind is not :folder { messages.append(read_mailbox("{path}/{entry.name}")) }
+    if entry.stat.kind is not :folder {
+      messages.append(read_mailbox("{path}/{entry.name}", per_file))
+    }
   }
 
   messages
@@ -140,9 +142,9 @@ fn visible_entries(folder: Path) -> List<io.Entry> {
   io.list(folder).filter(entry => not entry.name.starts_with("."))
 }
 
-fn read_mailbox(path: Path) -> List<Message> {
+fn read_mailbox(path: Path, capacity: Capacity) -> List<Message> {
   {
-    var reader = mailbox.Reader.new()
+    var reader = mailbox.Reader.new(capacity)
     io.reader(path).each_line(line => reader.add_line(line))
     reader.finish()
   } catch mailbox.NotMail(_) {

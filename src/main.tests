@@ -206,6 +206,17 @@ test "a Maildir's samples are those of cur and then of new" {
   expect subjects_of(replay_of(["md"])) == ["Invoice 1"]
 }
 
+test "a file in a Maildir is one message, though it's an mbox anywhere else" {
+  date = "Mon Jan  4 09:00:00 2027"
+  text = "From a@x.example {date}\nSubject: Outer\n\nFrom b@x.example {date}\nSubject: Inner\n"
+  path = each("md/cur/1", "md/new/1")
+  io.make_folders("md/cur")
+  Fs.write_file(path, text)
+  Fs.write_file("folder/1", text)
+  expect subjects_of(replay_of(["md"])) == ["Outer"]
+  expect subjects_of(replay_of([each(path, "folder")])) == ["Outer", "Inner"]
+}
+
 test "any other folder whose mail is all in subfolders is refused" {
   run_as_written()
   save_letter("hello", "Hello")
