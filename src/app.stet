@@ -67,7 +67,7 @@ pub fn App.select_next_refiled(edit self) {
 
 pub fn App.toggle_pin(edit self) {
   @desk.toggle_pin(@selected_message)
-  @notice = if @desk.pins.has(@selected_message) {
+  @notice = if @desk.is_pinned(@selected_message) {
     "Pinned. You'll be asked before it leaves {@desk.current.routes[@selected_message].folder}."
   } else {
     "Unpinned."

@@ -306,7 +306,7 @@ fn indented_names(nodes: [Node]) -> List<Text> {
 }
 
 // What the user should see, kept without looking at the program.
-type Expected { tree: List<Node>, before_move: List<Node>, pins: List<Bool> }
+type Expected { tree: List<Node>, before_move: List<Node>, pins: Map<Int, Text> = Map() }
 
 fn Expected.rule_rows(self) -> List<Text> {
   all = fates(@tree)
@@ -329,7 +329,7 @@ fn Expected.message_rows(self) -> List<Text> {
     (was, fate) = (before[index].folder, now[index])
     route: Text = if fate.fired.is_empty() { "(no rule)" } else { fate.fired.join(" › ") }
     folder = if fate.folder == was { was } else { "{fate.folder} ← {was}" }
-    "{if @pins[index] { "●" } else { "" }}|{samples[index].subject.name}|{route}|{folder}"
+    "{if @pins.has(index) { "●" } else { "" }}|{samples[index].subject.name}|{route}|{folder}"
   })
 }
 
@@ -338,8 +338,9 @@ fn Expected.at_stake(self, proposed: [Node]) -> List<Text> {
   var lines = List<Text>()
   (before, after) = (fates(@tree), fates(proposed))
   for index, sample in samples {
-    if @pins[index] and before[index].folder != after[index].folder {
-      lines.push("{sample.subject.name} {before[index].folder} → {after[index].folder}")
+    (was, now) = (before[index].folder, after[index].folder)
+    if @pins.get(index) is some(pin) and was != now {
+      lines.push("{sample.subject.name} {was} → {now} (pinned to {pin})")
     }
   }
 
@@ -375,14 +376,16 @@ fn Expected.move(edit self, edit shown: Screen, choice: u8, direction: Direction
 fn expect_screens(drafts: [Draft], pins: [Bool; 4], steps: [Step]) {
   var shown = Screen.new(start(drafts), (160, 36))
   tree = tree_of(shown.state.desk, drafts)
-  var expected = Expected { tree, before_move: tree, pins: List.filled(samples.size, false) }
+  var expected = Expected { tree, before_move: tree }
   first_pins = [u8(0), 1, 2, 3].filter(index => pins[index]).map(index => Step.pin(index))
   for step in first_pins + steps {
     match step {
       :pin(choice) => {
         index = Int(choice) % samples.size
         _ = shown.press("\t{home}{down.repeat(index)}\tp")
-        expected.pins[index] = not expected.pins[index]
+        if expected.pins.swap_remove(index) is none {
+          expected.pins[index] = fates(expected.tree)[index].folder
+        }
       }
       :move(choice, direction) => expected.move(edit shown, choice, direction, agrees: false)
       :move_and_confirm(choice, direction) =>

@@ -30,16 +30,21 @@ pub data BadRule { reason: Text }
 // Returns `text` in a form that ignores case, the kind of each space, and how an accented letter
 // was encoded.
 pub fn match_key(text: Str) -> Text {
-  var spaced = ""
-  for char in text.chars {
-    spaced.push_char(if char.is_space() { ' ' } else { char })
-  }
-
+  spaced = with_plain_spaces(text)
   if spaced.is_ascii() {
     spaced.lower_ascii()
   } else {
     unicode.nfc(unicode.fold_full(unicode.nfd(spaced)))
   }
+}
+
+pub fn with_plain_spaces(text: Str) -> Text {
+  var spaced = ""
+  for char in text.chars {
+    spaced.push_char(if char.is_space() { ' ' } else { char })
+  }
+
+  spaced
 }
 
 pub fn parse(line: Str) -> Rule {

@@ -3,6 +3,7 @@
 import ./late_labels { LateLabel }
 import ./message { Message }
 import ./outline { Direction, Moved, Outline, rules_in }
+import ./pins { Pins, key_of }
 import ./report { Tally }
 import ./route { Route }
 
@@ -56,8 +57,7 @@ pub type Sorter {
   pub readonly current: Frozen<Replay>,
   // What `current` was before the last move.
   pub readonly previous: Frozen<Replay>,
-  // Positions in the list of messages.
-  pub readonly pins: Set<Size> = Set(),
+  pub readonly pins: Frozen<Pins>,
   // The move that's waiting to be confirmed.
   pub readonly pending: Proposal? = none,
 }
@@ -68,7 +68,7 @@ pub type Sorter {
   // Nothing but a confirmation changes the folder of a pinned message.
   claim every method except [confirm] {
     every index in 0..@current.routes.size {
-      if (old self).pins.has(index) {
+      if (old self).is_pinned(index) {
         @current.routes[index].folder == (old self).current.routes[index].folder
       }
     }
@@ -79,7 +79,7 @@ pub type Sorter {
 pub spec fn keeps_pinned(before: Sorter, after: Sorter) -> Bool {
   after.current.routes.size == before.current.routes.size
     and every index in 0..before.current.routes.size {
-      if before.pins.has(index) {
+      if before.is_pinned(index) {
         after.current.routes[index].folder == before.current.routes[index].folder
       }
     }
@@ -93,20 +93,45 @@ pub spec fn is_reordering(a: Replay, b: Replay) -> Bool {
 pub fn Sorter.new(take rules: Outline, take messages: List<Message>) -> Sorter {
   claim result.current.outline == rules
   claim result.current.messages.map(sample => sample.value) == messages
-  claim result.previous == result.current and result.pins.is_empty() and result.pending is none
+  claim result.previous == result.current
+    and result.pins.by_key.is_empty()
+    and result.pending is none
 
   current = Frozen.of(Replay.new(rules, messages.map(sample => Frozen.of(sample))))
-  Sorter { current, previous: current }
+  Sorter { current, previous: current, pins: Frozen.of(Pins.new()) }
 }
 
-pub fn Sorter.toggle_pin(edit self, index: Size) {
-  claim every other: Size {
-    @pins.has(other) == ((old self).pins.has(other) != (other == index))
-  }
+// The folder that the message at `index` is pinned to.
+pub fn Sorter.pinned_to(self, index: Size) -> Str? {
+  @pins.folder_of(@current.messages[index].value)
+}
 
+pub fn Sorter.is_pinned(self, index: Size) -> Bool { @pinned_to(index) is not none }
+
+// Pins the message at `index` to its present folder, or unpins it.
+pub fn Sorter.toggle_pin(edit self, index: Size) {
+  require index < @current.messages.size
+
+  claim @is_pinned(index) != (old self).is_pinned(index)
+  claim if @is_pinned(index) { @pinned_to(index) == @current.routes[index].folder }
+  claim keeps_other_pins(old self, self, index)
   claim @current == (old self).current
 
-  if @pins.has(index) { _ = @pins.swap_remove(index) } else { _ = @pins.add(index) }
+  sample = @current.messages[index].value
+  folder = @current.routes[index].folder
+  @pins.edit_value(all => if all.covers(sample) {
+    all.remove(sample)
+  } else {
+    all.put(sample, folder)
+  })
+}
+
+// No pin is added, changed or lost, unless it covers the message at `index`.
+spec fn keeps_other_pins(before: Sorter, after: Sorter, index: Int) -> Bool {
+  0 <= index < before.current.messages.size and every key: pins.Key {
+    key == key_of(before.current.messages[index].value)
+      or after.pins.by_key.get(key) == before.pins.by_key.get(key)
+  }
 }
 
 pub fn Sorter.move(edit self, at: Size, direction: Direction) -> Outcome {
@@ -145,12 +170,12 @@ pub fn Sorter.pins_at_stake(self) -> List<Size> {
     result.has(index)
       == (@pending is some(proposal)
         and index < @current.routes.size
-        and @pins.has(index)
+        and @is_pinned(index)
         and proposal.replay.routes[index].folder != @current.routes[index].folder)
   }
 
   proposal = @pending else return []
-  refiled(@current.value, proposal.replay.value).filter(index => @pins.has(index))
+  refiled(@current.value, proposal.replay.value).filter(index => @is_pinned(index))
 }
 
 // Makes the pending move.

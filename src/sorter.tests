@@ -30,7 +30,8 @@ test "a move that refiles a pinned message waits to be confirmed" {
   expect desk.folders()[0] == "News"
   expect desk.confirm() == :moved(0) and desk.folders()[0] == "Bills"
 
-  // The message is still pinned in its new folder.
+  // The pin still names the old folder, and a move back to it has to be confirmed too.
+  expect desk.pinned_to(0) == "News"
   expect desk.move(0, :down) == :needs_confirmation
 }
 
@@ -53,4 +54,13 @@ test "a pin can be taken off" {
   desk.toggle_pin(0)
   desk.toggle_pin(0)
   expect desk.move(1, :up) == :moved(0)
+}
+
+test "a pin protects every sample that it covers, and any of them can take it off" {
+  samples = ["Monthly invoice", "MONTHLY INVOICE"].map(subject => Message.new("ann", subject))
+  var desk = Sorter.new(rules_file.parse(rules).0, samples)
+  desk.toggle_pin(0)
+  expect desk.move(1, :up) == :needs_confirmation and desk.pins_at_stake() == [0, 1]
+  desk.toggle_pin(1)
+  expect not desk.is_pinned(0)
 }

@@ -109,18 +109,29 @@ fn confirmation(edit state: App, proposal: Proposal) {
   ui.dialog("confirm", "Refile {pinned}?", width: :percent(80), gap: 1, () => {
     ui.text("Moving {proposal.replay.outline.entries[proposal.at].rule.name} would change:")
     ui.scroll_list("at stake", at_stake.size, height: :at_most(8), row => {
-      index = at_stake[row]
-      was = state.desk.current.routes[index].folder
-      ui.styled_text([
-        tui.Run { text: "{explain.title(proposal.replay.messages[index].value)}  " },
-        tui.Run { text: "{was} → {proposal.replay.routes[index].folder}", style: changed },
-      ])
+      refiling(state, proposal, at_stake[row])
     })
 
     ui.label("y move it  n keep the order", style: muted)
     if ui.is_pressed(:char('y')) { state.confirm_move() }
     if ui.is_pressed(:char('n')) or ui.is_pressed(:escape) { state.cancel_move() }
   })
+}
+
+// What the proposed move would do to one message.
+fn refiling(state: App, proposal: Proposal, index: Size) {
+  was = state.desk.current.routes[index].folder
+  pin: Text = if state.desk.pinned_to(index) is some(folder) {
+    "  (pinned to {folder})"
+  } else {
+    ""
+  }
+
+  ui.styled_text([
+    tui.Run { text: "{explain.title(proposal.replay.messages[index].value)}  " },
+    tui.Run { text: "{was} → {proposal.replay.routes[index].folder}", style: changed },
+    tui.Run { text: pin },
+  ])
 }
 
 fn details(state: App) -> List<Line> {
@@ -203,7 +214,7 @@ fn message_cell(state: App, index: Size, column: Size) {
   replay = state.desk.current.value
   before = state.desk.previous.value
   match column {
-    0 => ui.label(if state.desk.pins.has(index) { "●" } else { "" })
+    0 => ui.label(if state.desk.is_pinned(index) { "●" } else { "" })
     1 => ui.label(explain.title(replay.messages[index].value))
     2 => {
       path = explain.short_route(replay, index)

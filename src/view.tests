@@ -180,7 +180,8 @@ test "no keys break the screen at any size, or refile a pinned message without a
     before = screen.state.desk
     screen.session.send_event(event)
     _ = screen.press("")
-    for index in before.pins {
+    for index in 0..before.current.messages.size {
+      if not before.is_pinned(index) { continue }
       expect event is :key(:char('y'), _)
         or screen.state.desk.current.routes[index].folder == before.current.routes[index].folder
     }
@@ -203,11 +204,12 @@ test "long folder names don't hide which pinned message would move" {
 type Wordiness = Int where 0 <= it <= 8
 type Columns = Int where 60 <= it <= 160
 
-test "the confirmation shows the subject and both folders in full, whatever their lengths" (
+test "the confirmation shows the subject and its folders in full, whatever their lengths" (
   lengths: [Wordiness; 3],
   columns: Columns,
 ) {
   subject = "Invoice" + " number".repeat(lengths[0])
   (was, now) = ("Old" + "/Archive".repeat(lengths[1]), "New" + "/Finance".repeat(lengths[2]))
-  expect question(subject, was, now, columns).contains("{subject.replace(" ", "")}{was}→{now}y")
+  expect question(subject, was, now, columns)
+    .contains("{subject.replace(" ", "")}{was}→{now}(pinnedto{was})y")
 }

@@ -1,0 +1,16 @@
+test "a pin covers the same sender and subject, whatever their case and kinds of space" {
+  var pins = Pins.new()
+  pins.put(Message.new("Zoë Lee <z@x.example>", "Invoice 1"), "Bills")
+  expect pins.folder_of(Message.new("ZOË\tLee <Z@x.example>", "INVOICE\u{a0}1")) == "Bills"
+  expect not pins.covers(Message.new("Zoë Lee <z@x.example>", "Invoice 12"))
+  expect not pins.covers(Message.new("Zoe Lee <z@x.example>", "Invoice 1"))
+  expect not pins.covers(Message.new("z@x.example", "Invoice 1"))
+}
+
+test "pins stay in order of age, and one that replaces another is the newest" {
+  var pins = Pins.new()
+  for subject in ["a", "b", "c", "d"] { pins.put(Message.new("", subject), "Old") }
+  pins.remove(Message.new("", "A"))
+  pins.put(Message.new("", "B"), "New")
+  expect pins.by_key.map((_, pin) => "{pin.subject} {pin.folder}") == ["c Old", "d Old", "B New"]
+}
