@@ -56,12 +56,19 @@ fn App.follow(edit self, outcome: Outcome, refusal: Str) {
 
 fn App.refiled(self) -> List<Size> { sorter.refiled(@desk.previous.value, @desk.current.value) }
 
-// Selects the next message whose folder the last move changed, going around at the end.
 pub fn App.select_next_refiled(edit self) {
-  refiled = @refiled()
-  match refiled.first_where(index => index > @selected_message) else refiled.first() {
+  @select_next(@refiled(), "No message has just changed folder.")
+}
+
+pub fn App.select_next_misfiled(edit self) {
+  @select_next(@desk.misfiled(), "No message is misfiled.")
+}
+
+// Selects the next of these messages, going around at the end.
+fn App.select_next(edit self, indexes: [Size], refusal: Str) {
+  match indexes.first_where(index => index > @selected_message) else indexes.first() {
     some(index) => @selected_message = index
-    none => @notice = "No message has just changed folder."
+    none => @notice = refusal
   }
 }
 

@@ -1,6 +1,7 @@
 // Puts routes and tallies into words.
 import ./late_labels
 import ./message { Message }
+import ./pins { Pins }
 import ./report
 import ./route { Route }
 import ./sorter { Replay }
@@ -80,7 +81,7 @@ pub spec fn is_theft(replay: Replay, index: Size, thief: Int, victim: Int) -> Bo
 }
 
 // Every turn that matters to one message, and the folder that it ends in.
-pub fn about_message(replay: Replay, index: Size) -> List<Line> {
+pub fn about_message(replay: Replay, pins: Pins, index: Size) -> List<Line> {
   sample = replay.messages[index].value
   taken = replay.routes[index]
   sender = if sample.sender.is_empty() { "(no sender)" } else { "From {sample.sender}" }
@@ -88,6 +89,16 @@ pub fn about_message(replay: Replay, index: Size) -> List<Line> {
     Line { text: title(sample), tone: :heading },
     Line { text: sender, tone: :muted },
   ]
+
+  if pins.folder_of(sample) is some(folder) {
+    lines.push(
+      if replay.is_misfiled(pins, index) {
+        Line { text: "Misfiled: it's pinned to {folder}", tone: :warning }
+      } else {
+        Line { text: "Pinned to {folder}" }
+      }
+    )
+  }
 
   for turn in 0..taken.matched.size {
     if taken.matched[turn] {
@@ -184,8 +195,8 @@ fn examples(replay: Replay, indexes: [Size]) -> Text {
   if indexes.size == 1 { "“{first}”" } else { "“{first}” and {indexes.size - 1} more" }
 }
 
-// Every unused rule, and then every theft.
-pub fn about_all(replay: Replay) -> List<Line> {
+// Any misfiled samples, and then every unused rule and every theft.
+pub fn about_all(replay: Replay, pins: Pins) -> List<Line> {
   var unused = List<Line>(), thefts = List<Line>()
   for turn, tally in replay.tallies {
     if tally.is_unused() {
@@ -199,9 +210,20 @@ pub fn about_all(replay: Replay) -> List<Line> {
     }
   }
 
-  section("Unused on these samples", unused)
-    + [Line { text: "" }]
-    + section("Stolen messages", thefts)
+  misfiled = about_misfiled(replay, pins)
+  var sections = List<List<Line>>()
+  if not misfiled.is_empty() { sections.push(section("Misfiled messages", misfiled)) }
+  sections.push(section("Unused on these samples", unused))
+  sections.push(section("Stolen messages", thefts))
+  sections.join([Line { text: "" }])
+}
+
+fn about_misfiled(replay: Replay, pins: Pins) -> List<Line> {
+  replay.misfiled(pins).map(index => {
+    sample = replay.messages[index].value
+    wanted = pins.folder_of(sample) else panic("a misfiled sample has a pin")
+    Line { text: "“{title(sample)}” is in {replay.routes[index].folder}, but pinned to {wanted}" }
+  })
 }
 
 fn section(heading: Str, take lines: List<Line>) -> List<Line> {

@@ -21,7 +21,7 @@ fn sample_replay() -> Replay {
 fn texts(lines: [Line]) -> List<Text> { lines.map(line => line.text) }
 
 test "a message's route says what each rule did, or why it couldn't" {
-  expect texts(about_message(sample_replay(), 0)) == [
+  expect texts(about_message(sample_replay(), Pins.new(), 0)) == [
     "Monthly invoice",
     "From acme@x.example",
     "✗ Due: label money comes later, from Tag",
@@ -51,7 +51,7 @@ test "a message that's stolen twice is counted once" {
 }
 
 test "the report gives every unused rule with its cause, and every theft" {
-  expect texts(about_all(sample_replay())) == [
+  expect texts(about_all(sample_replay(), Pins.new())) == [
     "Unused on these samples",
     "Due",
     "  Label money comes later, from Tag: 3 messages",
@@ -78,8 +78,27 @@ test "the report gives every unused rule with its cause, and every theft" {
 test "what's missing is said in words" {
   replay =
     Replay.new(rules_file.parse("Odd: if subject is odd").0, [Frozen.of(Message.new("", ""))])
-  expect texts(about_message(replay, 0)) == ["(no subject)", "(no sender)", "Stays in Inbox"]
+  expect texts(about_message(replay, Pins.new(), 0))
+    == ["(no subject)", "(no sender)", "Stays in Inbox"]
   expect texts(about_rule(replay, 0))
     == ["Odd", "if subject is odd", "Unused on these samples", "No sample passes its tests"]
-  expect texts(about_all(replay)).last_items(2) == ["Stolen messages", "None"]
+  expect texts(about_all(replay, Pins.new())).last_items(2) == ["Stolen messages", "None"]
+}
+
+test "details name a pin's folder, and the report begins with the misfiled samples" {
+  replay = sample_replay()
+  var pins = Pins.new()
+  for index, folder in ["Bills", "Tagged", "Inbox"] {
+    pins.put(replay.messages[index].value, folder)
+  }
+
+  expect texts(about_message(replay, pins, 0))[2] == "Misfiled: it's pinned to Bills"
+  expect texts(about_message(replay, pins, 1))[2] == "Pinned to Tagged"
+  expect texts(about_all(replay, pins)).first_items(5) == [
+    "Misfiled messages",
+    "“Monthly invoice” is in News, but pinned to Bills",
+    "“Invoice 3” is in Tagged, but pinned to Inbox",
+    "",
+    "Unused on these samples",
+  ]
 }

@@ -180,7 +180,7 @@ fn expect_agreement(desk: Sorter, drafts: [Draft]) {
     for (thief, victim) in fate.thefts { _ = thefts.add((thief, victim, index)) }
     for each in fate.late { late.increment(each) }
 
-    told = explain.about_message(desk.current.value, index).map(line => line.text)
+    told = explain.about_message(desk.current.value, desk.pins.value, index).map(line => line.text)
     expect told.filter(line => line.contains("comes later")).sorted()
       == fate.late
         .map(((rule, label, by)) => "✗ {rule}: label {label} comes later, from {by}")
@@ -227,7 +227,7 @@ fn expect_report(desk: Sorter, tree: [Node]) {
     expect details.filter(line => line.starts_with("Intercepted")) == blamed
   }
 
-  lines = explain.about_all(desk.current.value).map(line => line.text)
+  lines = explain.about_all(desk.current.value, desk.pins.value).map(line => line.text)
   expect lines.filter(line => names.has(line) or line.starts_with("  Intercepted")) == unused
   expect lines.filter(line => line.contains("steals from")) == thefts
 }
@@ -329,8 +329,18 @@ fn Expected.message_rows(self) -> List<Text> {
     (was, fate) = (before[index].folder, now[index])
     route: Text = if fate.fired.is_empty() { "(no rule)" } else { fate.fired.join(" › ") }
     folder = if fate.folder == was { was } else { "{fate.folder} ← {was}" }
-    "{if @pins.has(index) { "●" } else { "" }}|{samples[index].subject.name}|{route}|{folder}"
+    mark = match @pins.get(index) {
+      none => ""
+      some(pin) => if pin == fate.folder { "●" } else { "✗" }
+    }
+
+    "{mark}|{samples[index].subject.name}|{route}|{folder}"
   })
+}
+
+fn Expected.title(self) -> Text {
+  count = @message_rows().count(row => row.starts_with("✗"))
+  if count == 0 { "Messages (4)" } else { "Messages (4), {count} misfiled" }
 }
 
 // The lines that the confirmation should have, before the order becomes `proposed`.
@@ -394,6 +404,7 @@ fn expect_screens(drafts: [Draft], pins: [Bool; 4], steps: [Step]) {
 
     expect shown.rule_rows() == expected.rule_rows()
     expect shown.message_rows() == expected.message_rows()
+    expect shown.press("").contains("╭ {expected.title()} ─")
   }
 }
 

@@ -25,6 +25,11 @@ pub fn Pins.folder_of(self, sample: Message) -> Str? {
 
 pub fn Pins.covers(self, sample: Message) -> Bool { @folder_of(sample) is not none }
 
+// Whether `sample` is pinned to some other folder than this one.
+pub fn Pins.forbids(self, sample: Message, folder: Str) -> Bool {
+  @folder_of(sample) is some(wanted) and wanted != folder
+}
+
 // A pin that replaces another is the newest.
 pub fn Pins.put(edit self, sample: Message, folder: Str) {
   @remove(sample)

@@ -47,6 +47,27 @@ pub fn Replay.new(take outline: Outline, take messages: List<Frozen<Message>>) -
   Replay { outline, messages, routes, tallies, late }
 }
 
+// Whether the sample at `index` isn't in its pin's folder.
+pub fn Replay.is_misfiled(self, pins: Pins, index: Size) -> Bool {
+  pins.forbids(@messages[index].value, @routes[index].folder)
+}
+
+pub fn Replay.misfiled(self, pins: Pins) -> List<Size> {
+  claim every index: Size {
+    result.has(index) == (index < @messages.size and @is_misfiled(pins, index))
+  }
+
+  var indexes = List<Size>()
+
+  // The screen counts these after every key.
+  if pins.by_key.is_empty() { return indexes }
+  for index in 0..@messages.size {
+    if @is_misfiled(pins, index) { indexes.push(index) }
+  }
+
+  indexes
+}
+
 // An order that may be adopted. `at` is where the moved rule is in it.
 pub data Proposal { replay: Frozen<Replay>, at: Size }
 
@@ -107,6 +128,10 @@ pub fn Sorter.pinned_to(self, index: Size) -> Str? {
 }
 
 pub fn Sorter.is_pinned(self, index: Size) -> Bool { @pinned_to(index) is not none }
+
+pub fn Sorter.is_misfiled(self, index: Size) -> Bool { @current.is_misfiled(@pins.value, index) }
+
+pub fn Sorter.misfiled(self) -> List<Size> { @current.misfiled(@pins.value) }
 
 // Pins the message at `index` to its present folder, or unpins it.
 pub fn Sorter.toggle_pin(edit self, index: Size) {

@@ -38,9 +38,10 @@ const help: List<Text> = [
   "K J         move the rule up or down (or Shift-↑ ↓)",
   "L H         nest it under the rule above, or take it out (or Shift-→ ←)",
   "n           go to the next message that the last move refiled",
-  "p           pin or unpin the selected message",
+  "p           pin the selected message to its present folder, or unpin it",
+  "m           go to the next message that's misfiled (✗)",
   "Enter       show the details in full",
-  "r           report every unused rule and stolen message",
+  "r           report every misfiled message, unused rule and stolen message",
   "q           save the order and quit",
   "Ctrl-C      quit without saving",
 ]
@@ -95,6 +96,11 @@ fn handle_keys(edit state: App) {
     ui.focus("messages")
   }
 
+  if ui.is_pressed(:char('m')) {
+    state.select_next_misfiled()
+    ui.focus("messages")
+  }
+
   if ui.is_pressed(:char('p')) { state.toggle_pin() }
   if ui.is_pressed(:enter) { state.popup = :details }
   if ui.is_pressed(:char('r')) { state.popup = :report }
@@ -137,7 +143,8 @@ fn refiling(state: App, proposal: Proposal, index: Size) {
 fn details(state: App) -> List<Line> {
   match state.pane {
     :rules => explain.about_rule(state.desk.current.value, state.selected_rule)
-    :messages => explain.about_message(state.desk.current.value, state.selected_message)
+    :messages =>
+      explain.about_message(state.desk.current.value, state.desk.pins.value, state.selected_message)
   }
 }
 
@@ -154,7 +161,7 @@ fn show_line(line: Line) { ui.text(line.text, style: style_of(line.tone)) }
 fn show_popup(edit state: App, popup: Popup) {
   (title, lines) = match popup {
     :details => ("Details", details(state))
-    :report => ("Report", explain.about_all(state.desk.current.value))
+    :report => ("Report", explain.about_all(state.desk.current.value, state.desk.pins.value))
     :help => ("Keys", help.map(text => Line { text }))
   }
 
@@ -199,7 +206,9 @@ fn count_cell(count: Size) {
 
 fn message_list(edit state: App) {
   count = state.desk.current.messages.size
-  ui.panel("Messages ({count})", height: :fill, () => {
+  misfiled = state.desk.misfiled().size
+  trouble: Text = if misfiled == 0 { "" } else { ", {misfiled} misfiled" }
+  ui.panel("Messages ({count}){trouble}", height: :fill, () => {
     state.selected_message = ui.table_list(
       "messages",
       message_columns,
@@ -214,6 +223,7 @@ fn message_cell(state: App, index: Size, column: Size) {
   replay = state.desk.current.value
   before = state.desk.previous.value
   match column {
+    0 if state.desk.is_misfiled(index) => ui.label("✗", style: warning)
     0 => ui.label(if state.desk.is_pinned(index) { "●" } else { "" })
     1 => ui.label(explain.title(replay.messages[index].value))
     2 => {

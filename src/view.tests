@@ -78,13 +78,27 @@ test "n visits every message that changed folder, and goes around at the end" {
   }
 }
 
+test "m visits every misfiled message, and goes around at the end" {
+  samples = ["A bill", "Hello", "A BILL", "Bill 2"].map(subject => Message.new("ann", subject))
+  text = "Rest: file Archive\nBills: if subject contains bill then file Bills"
+  var screen = Screen.new(Sorter.new(rules_file.parse(text).0, samples))
+  expect screen.press("pm").contains("No message is misfiled.")
+  expect screen.press("Jy\t").contains("Messages (4), 2 misfiled")
+  for index in [2, 0, 2] {
+    expect screen.press("m").contains("Misfiled: it's pinned to Archive")
+    expect screen.state.selected_message == index
+  }
+
+  expect screen.press("r").contains("“A BILL” is in Bills, but pinned to Archive")
+}
+
 test "a move that refiles a pinned message asks first, and only y makes it" {
   var screen = start()
   shown = screen.press("{end}\t{end}pK")
   expect shown.contains("Refile 1 pinned message?") and shown.contains("Last invoice Inbox → Bills")
   expect screen.press("KK\r pq").contains("Refile") and order(screen) == "News Acme .Bills Tag"
   expect not screen.session.has_quit()
-  expect screen.press("y").contains("● Last invoice Tag › Acme › Bills Bills ← Inbox")
+  expect screen.press("y").contains("✗ Last invoice Tag › Acme › Bills Bills ← Inbox")
   expect order(screen) == "News Tag Acme .Bills"
 }
 
