@@ -13,6 +13,8 @@ pub data App {
   selected_rule: Size = 0,
   selected_message: Size = 0,
   popup: Popup? = none,
+  // The selected row in the list of folders to pin to, while that's open.
+  selected_folder: Size? = none,
   // What came of the last command.
   notice: Text = "",
 }
@@ -78,5 +80,15 @@ pub fn App.toggle_pin(edit self) {
     "Pinned. You'll be asked before it leaves {@desk.current.routes[@selected_message].folder}."
   } else {
     "Unpinned."
+  }
+}
+
+pub fn App.pin_to(edit self, folder: Str) {
+  @desk.pin(@selected_message, folder)
+  @selected_folder = none
+  @notice = if @desk.is_misfiled(@selected_message) {
+    "Pinned to {folder}, so it's misfiled."
+  } else {
+    "Pinned to {folder}."
   }
 }

@@ -1,5 +1,8 @@
 // Where the user says that messages belong.
+import unicode
 import ./message { Message }
+import ./outline { Outline }
+import ./route { inbox }
 import ./rule
 
 // Each space in `sender` and `subject` is a plain one, so that a pin fits on a line.
@@ -23,8 +26,6 @@ pub fn Pins.folder_of(self, sample: Message) -> Str? {
   pin.folder
 }
 
-pub fn Pins.covers(self, sample: Message) -> Bool { @folder_of(sample) is not none }
-
 // Whether `sample` is pinned to some other folder than this one.
 pub fn Pins.forbids(self, sample: Message, folder: Str) -> Bool {
   @folder_of(sample) is some(wanted) and wanted != folder
@@ -45,4 +46,23 @@ pub fn Pins.remove(edit self, sample: Message) {
 
   // `swap_remove` would change the order of the others.
   if @by_key.has(removed) { @by_key.retain((key, _) => key != removed) }
+}
+
+// The folders to choose from: Inbox, and then each other that a rule files in.
+pub fn folders(rules: Outline) -> List<Text> {
+  var named = rules.entries.filter_map(entry => entry.rule.folder).filter(name => name != inbox)
+  named.sort_by(name => (base_letters(name), name))
+  named.dedup()
+  named.insert(0, inbox)
+  named
+}
+
+// Alphabetical order goes by neither case nor accents.
+fn base_letters(name: Str) -> Text {
+  var letters = ""
+  for char in unicode.nfd(rule.match_key(name)).chars {
+    if unicode.category(char) is not :nonspacing_mark { letters.push_char(char) }
+  }
+
+  letters
 }

@@ -94,7 +94,7 @@ pub type Sorter {
       }
     }
   }
-  claim every method except [toggle_pin] { @pins == (old self).pins }
+  claim every method except [toggle_pin, pin] { @pins == (old self).pins }
 
 // Each message that was pinned is in the folder that it was in.
 pub spec fn keeps_pinned(before: Sorter, after: Sorter) -> Bool {
@@ -142,13 +142,20 @@ pub fn Sorter.toggle_pin(edit self, index: Size) {
   claim keeps_other_pins(old self, self, index)
   claim @current == (old self).current
 
+  if not @is_pinned(index) { return @pin(index, @current.routes[index].folder) }
   sample = @current.messages[index].value
-  folder = @current.routes[index].folder
-  @pins.edit_value(all => if all.covers(sample) {
-    all.remove(sample)
-  } else {
-    all.put(sample, folder)
-  })
+  @pins.edit_value(all => all.remove(sample))
+}
+
+// Pins the message at `index` to `folder`, in place of any pin that it has.
+pub fn Sorter.pin(edit self, index: Size, folder: Str) {
+  require index < @current.messages.size
+
+  claim @pinned_to(index) == folder and keeps_other_pins(old self, self, index)
+  claim @current == (old self).current
+
+  sample = @current.messages[index].value
+  @pins.edit_value(all => all.put(sample, folder))
 }
 
 // No pin is added, changed or lost, unless it covers the message at `index`.

@@ -4,6 +4,7 @@ import extra/tui { Style }
 import ./app { App, Popup }
 import ./explain { Line, Tone }
 import ./outline { Direction }
+import ./pins
 import ./sorter { Proposal, is_reordering, keeps_pinned }
 
 const rule_columns = [
@@ -39,6 +40,7 @@ const help: List<Text> = [
   "L H         nest it under the rule above, or take it out (or Shift-→ ←)",
   "n           go to the next message that the last move refiled",
   "p           pin the selected message to its present folder, or unpin it",
+  "w           choose the folder where it belongs, and pin it there",
   "m           go to the next message that's misfiled (✗)",
   "Enter       show the details in full",
   "r           report every misfiled message, unused rule and stolen message",
@@ -60,10 +62,12 @@ pub fn show(edit state: App) {
     keeps_pinned(old state.desk, state.desk)
   }
 
-  // No key but p pins or unpins, so no other can take away that protection.
-  claim if not ui.is_pressed(key: :char('p')) returned true {
-    state.desk.pins == (old state).desk.pins
-  }
+  // No key but p, or Enter in the list that w opens, changes a pin, so no other can take away that
+  // protection.
+  claim state.desk.pins == (old state).desk.pins
+    or ui.is_pressed(key: :char('p')) returned true
+    or (ui.is_pressed(key: :enter) returned true
+      and ((old state).selected_folder is not none or ui.is_pressed(key: :char('w')) returned true))
 
   // No key loses, repeats or changes a rule or a sample.
   claim is_reordering(state.desk.current.value, (old state).desk.current.value)
@@ -80,6 +84,7 @@ pub fn show(edit state: App) {
   ui.label("K/J move  L/H nest  Tab switch  p pin  r report  ? help  q save and quit", style: muted)
   handle_keys(edit state)
   if state.desk.pending is some(proposal) { confirmation(edit state, proposal) }
+  if state.selected_folder is some(row) { folder_list(edit state, row) }
   if state.popup is some(popup) { show_popup(edit state, popup) }
 }
 
@@ -102,6 +107,7 @@ fn handle_keys(edit state: App) {
   }
 
   if ui.is_pressed(:char('p')) { state.toggle_pin() }
+  if ui.is_pressed(:char('w')) { state.selected_folder = 0 }
   if ui.is_pressed(:enter) { state.popup = :details }
   if ui.is_pressed(:char('r')) { state.popup = :report }
   if ui.is_pressed(:char('?')) { state.popup = :help }
@@ -138,6 +144,24 @@ fn refiling(state: App, proposal: Proposal, index: Size) {
     tui.Run { text: "{was} → {proposal.replay.routes[index].folder}", style: changed },
     tui.Run { text: pin },
   ])
+}
+
+fn folder_list(edit state: App, selected: Size) {
+  folders = pins.folders(state.desk.current.outline)
+  ui.dialog("folders", "Where does it belong?", width: :percent(80), gap: 1, () => {
+    ui.label(explain.title(state.desk.current.messages[state.selected_message].value))
+    row = ui.list(
+      "folders",
+      folders.size,
+      selected,
+      height: :at_most(12),
+      at => ui.text(folders[at]),
+    )
+    state.selected_folder = row
+    ui.label("Enter pin it there  Esc cancel", style: muted)
+    if ui.is_pressed(:enter) { state.pin_to(folders[row]) }
+    if ui.is_pressed(:escape) { state.selected_folder = none }
+  })
 }
 
 fn details(state: App) -> List<Line> {

@@ -133,6 +133,34 @@ test "p pins and unpins the selected message, from either list" {
   expect shown.contains("Unpinned.") and not shown.contains("●")
 }
 
+test "w pins the selected message to the chosen folder, from either list, in place of any pin" {
+  var screen = start()
+  _ = screen.press("\t{end}" + each("", "\t") + each("", "p") + "w")
+  expect screen.dialog_text("Where").starts_with("LastinvoiceInboxBillsNewsEnter")
+
+  var shown = screen.press("{down}\r")
+  expect shown.contains("Messages (3), 1 misfiled") and not shown.contains("Where")
+  expect screen.message_rows().map(row => row.starts_with("✗")) == [false, false, true]
+  expect screen.state.desk.pinned_to(2) == "Bills" and screen.state.popup is none
+
+  shown = screen.press("w\r")
+  expect shown.contains("● Last invoice") and not shown.contains("misfiled")
+}
+
+test "Esc closes the list of folders, and leaves the pins as they were" {
+  var screen = start()
+  _ = screen.press(each("", "p"))
+  before = screen.state.desk.pins
+  expect not screen.press("w{down}{escape}").contains("Where") and screen.state.desk.pins == before
+}
+
+test "a move towards a pin's folder needs a y too, and the question shows that folder" {
+  var screen = start()
+  shown = screen.press("{end}\t{end}w{down}\rK")
+  expect shown.contains("Last invoice Inbox → Bills (pinned to Bills)")
+  expect order(screen) == "News Acme .Bills Tag" and screen.press("y").contains("● Last invoice")
+}
+
 test "a move can be declined" {
   var screen = start()
   shown = screen.press("{end}\t{end}pK" + each("n", escape))
