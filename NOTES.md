@@ -68,7 +68,8 @@
   A file gains a byte order mark only if the name that ends up at its top begins with one.
 - Only `q` saves, and not if the order and the pins end up the same, or something else changed the
   file meanwhile. If a change isn't saved, whether after a failure, Ctrl-C or a signal, the rules
-  and the pins are printed instead.
+  and the pins are printed instead. A control character that isn't a space is printed as `�`, so
+  that a pinned subject can't command the terminal. It's saved as it is.
 - In a folder of messages, hidden files and subfolders are passed over. Any other file that isn't
   mail is an error. A link there is an error if it leads to a folder, or out of the one that it's
   in.

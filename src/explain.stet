@@ -1,7 +1,7 @@
 // Puts routes and tallies into words.
 import ./late_labels
 import ./message { Message }
-import ./pins { Pins }
+import ./pins { Pins, key_of }
 import ./report
 import ./route { Route }
 import ./sorter { Replay }
@@ -13,8 +13,10 @@ fn name(replay: Replay, turn: Size) -> Str { replay.outline.entries[turn].rule.n
 
 fn messages(count: Int) -> Text { count.with_noun("message", "messages") }
 
-pub fn title(sample: Message) -> Text {
-  if sample.subject.is_empty() { "(no subject)" } else { sample.subject }
+pub fn title(sample: Message) -> Text { subject_title(sample.subject) }
+
+fn subject_title(subject: Str) -> Text {
+  if subject.is_empty() { "(no subject)" } else { subject }
 }
 
 // The rules that fired on a message, in order.
@@ -195,7 +197,7 @@ fn examples(replay: Replay, indexes: [Size]) -> Text {
   if indexes.size == 1 { "“{first}”" } else { "“{first}” and {indexes.size - 1} more" }
 }
 
-// Any misfiled samples, and then every unused rule and every theft.
+// Any misfiled samples, every unused rule, every theft, and any pins that cover no sample.
 pub fn about_all(replay: Replay, pins: Pins) -> List<Line> {
   var unused = List<Line>(), thefts = List<Line>()
   for turn, tally in replay.tallies {
@@ -215,6 +217,8 @@ pub fn about_all(replay: Replay, pins: Pins) -> List<Line> {
   if not misfiled.is_empty() { sections.push(section("Misfiled messages", misfiled)) }
   sections.push(section("Unused on these samples", unused))
   sections.push(section("Stolen messages", thefts))
+  idle = about_idle_pins(replay, pins)
+  if not idle.is_empty() { sections.push(section("Pins that cover no sample", idle)) }
   sections.join([Line { text: "" }])
 }
 
@@ -223,6 +227,16 @@ fn about_misfiled(replay: Replay, pins: Pins) -> List<Line> {
     sample = replay.messages[index].value
     wanted = pins.folder_of(sample) else panic("a misfiled sample has a pin")
     Line { text: "“{title(sample)}” is in {replay.routes[index].folder}, but pinned to {wanted}" }
+  })
+}
+
+fn about_idle_pins(replay: Replay, pins: Pins) -> List<Line> {
+  if pins.by_key.is_empty() { return [] }
+  keys = Set.of(replay.messages.map(sample => key_of(sample.value)))
+  pins.by_key.filter_map((key, pin) => {
+    if keys.has(key) { return none }
+    sender = if pin.sender.is_empty() { "(no sender)" } else { "from {pin.sender}" }
+    Line { text: "“{subject_title(pin.subject)}” {sender}, pinned to {pin.folder}" }
   })
 }
 

@@ -102,3 +102,13 @@ test "details name a pin's folder, and the report begins with the misfiled sampl
     "Unused on these samples",
   ]
 }
+
+test "the report ends with the pins that cover no sample" {
+  lines = [`"" "Old" "Gone"`, `"ACME@x.example" "invoice 2" "Tagged"`, `"Ann" "" "Bills"`]
+  pins = rules_file.parse("[pins]\n{lines.join("\n")}").1
+  expect texts(about_all(sample_replay(), pins)).last_items(3) == [
+    "Pins that cover no sample",
+    "“Old” (no sender), pinned to Gone",
+    "“(no subject)” from Ann, pinned to Bills",
+  ]
+}

@@ -7,11 +7,13 @@ import io
 import screen_io { ScreenIo }
 import system
 import terminal
+import unicode
 import extra/term_ui as ui
 import ./app { App }
 import ./mailbox { Capacity }
 import ./message { Message }
 import ./outline { Outline }
+import ./pins { Pins }
 import ./rules_file { Layout }
 import ./sorter { Sorter }
 import ./view
@@ -43,54 +45,63 @@ const time_to_stop = 5s
 
 type Failure { message: LogLine }
 
-// The rules as they were read. `snapshot` shows whether anything else has changed the file since.
-type Loaded { rules: Outline, layout: Layout, snapshot: Snapshot }
+// The file as it was read. `snapshot` shows whether anything else has changed it since.
+type Loaded { rules: Outline, pins: Pins, layout: Layout, snapshot: Snapshot }
 
 fn load_rules(path: Path) -> Loaded {
   bytes = io.read(path) catch e { fail Failure { message: "can't read the rules: {e}" } }
   text = bytes.utf8() else fail Failure { message: "{path.display()} isn't UTF-8" }
-  (rules, layout) = rules_file.parse(text) catch e {
+  (rules, pins, layout) = rules_file.parse(text) catch e {
     reason = system.unquoted_line(e.reason)
     fail Failure { message: "{path.display()}, line {e.number}: {reason}" }
   }
 
   if rules.entries.is_empty() { fail Failure { message: "{path.display()} has no rules" } }
-  Loaded { rules, layout, snapshot: Snapshot { bytes } }
+  Loaded { rules, pins, layout, snapshot: Snapshot { bytes } }
 }
 
-// Only a quit saves, since an interrupted user may be halfway through an experiment. A new order
-// that isn't saved is printed, so that the work isn't lost.
-fn keep_order(path: Path, loaded: Loaded, rules: Outline, ending: ui.Ending) {
-  // What's saved is the given order, and only over the file as it was read.
+// Only a quit saves, since an interrupted user may be halfway through an experiment. A change that
+// isn't saved is printed, so that the work isn't lost.
+fn keep_order(path: Path, loaded: Loaded, rules: Outline, pins: Pins, ending: ui.Ending) {
+  // What's saved is the given order and pins, and only over the file as it was read.
   claim before Snapshot.replace_if_unchanged(seen, _, saved) {
-    seen.bytes == loaded.snapshot.bytes and saved == rules_file.write(rules, loaded.layout).bytes
+    seen.bytes == loaded.snapshot.bytes
+      and saved == rules_file.write(rules, pins, loaded.layout).bytes
   }
 
-  // A new order is always saved on quitting, or else that's reported as a failure.
-  claim if succeeds and ending is :quit and rules != loaded.rules {
+  // A change to either is always saved on quitting, or else that's reported as a failure.
+  claim if succeeds and ending is :quit and (rules != loaded.rules or pins != loaded.pins) {
     Snapshot.replace_if_unchanged returned _
   }
 
-  claim if rules == loaded.rules { Snapshot.replace_if_unchanged never called }
+  claim if rules == loaded.rules and pins == loaded.pins {
+    Snapshot.replace_if_unchanged never called
+  }
 
-  if rules == loaded.rules { return }
-  text = rules_file.write(rules, loaded.layout)
+  if rules == loaded.rules and pins == loaded.pins { return }
+  change: LogLine = if rules == loaded.rules { "the change of pins" } else { "the new order" }
+  text = rules_file.write(rules, pins, loaded.layout)
   if ending is :interrupted {
     print_rules(text)
-    return Log.line("mailsort: the new order wasn't saved, so it's printed above")
+    return Log.line("mailsort: {change} wasn't saved, so it's printed above")
   }
 
   loaded.snapshot.replace_if_unchanged(path, text) catch e {
     print_rules(text)
-    fail Failure { message: "can't save the new order, so it's printed above: {e}" }
+    fail Failure { message: "can't save {change}, so it's printed above: {e}" }
   }
 
-  Log.line("mailsort: saved the new order in {path.display()}")
+  Log.line("mailsort: saved {change} in {path.display()}")
 }
 
+// A pin holds a stranger's words, which mustn't be able to give the terminal commands.
 fn print_rules(text: Str) {
-  for line in text.lines() { Console.print(line) }
+  for line in text.lines() {
+    Console.print(unicode.split_where(line, is_command).join("\u{fffd}"))
+  }
 }
+
+fn is_command(char: Char) -> Bool { unicode.category(char) is :control and not char.is_space() }
 
 fn load_messages(sources: [cli.File]) -> List<Message> {
   var messages = List<Message>()
@@ -168,14 +179,20 @@ fn run_on_screen(edit state: App) -> ui.Ending {
 }
 
 fn run(options: Options) -> ui.Ending {
-  // However the screen ends, that ending decides what becomes of the order.
+  // However the screen ends, that ending decides what becomes of the order and the pins.
   claim after run_on_screen(_) returned ended { keep_order(ending: ended) called }
   claim if succeeds { keep_order returned _ }
 
   loaded = load_rules(options.rules.path())
-  var state = App { desk: Sorter.new(loaded.rules, load_messages(options.messages)) }
+  var state = App { desk: Sorter.new(loaded.rules, load_messages(options.messages), loaded.pins) }
   ending = run_on_screen(edit state)
-  keep_order(options.rules.path(), loaded, state.desk.current.outline, ending)
+  keep_order(
+    options.rules.path(),
+    loaded,
+    state.desk.current.outline,
+    state.desk.pins.value,
+    ending,
+  )
   ending
 }
 

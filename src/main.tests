@@ -3,10 +3,12 @@ import sim
 import sockets { FakeSignals }
 import system { FakeDisk, FakeEnv, FakeLog, FakeStdin, FakeStdout }
 import unix { FakeTerminal }
+import ./screen { Screen }
 import ./sorter { Replay }
 
 const news = "News: if subject contains monthly then file News\n"
 const bills = "# Keep these\nBills: if subject contains invoice then file Bills\n"
+const pin = "[pins]\n\"\" \"Monthly invoice\" \"News\"\n"
 
 fn disk_with_samples() -> FakeDisk {
   var disk = FakeDisk.new()
@@ -38,6 +40,32 @@ test "q saves the final order" {
   expect main() == 0 and Fs.files["rules"] == concat([bills, news])
 }
 
+test "q saves a change of pins, with the order as it was" {
+  run_as_written()
+  (before, after) = each(("", pin), (pin, ""))
+  Fs.files["rules"] = concat([news, bills, before])
+  Stdin.after(1s, "pq")
+  expect main() == 0 and Fs.files["rules"] == concat([news, bills, after])
+  expect has_logged("saved the change of pins")
+}
+
+test "a file whose pins end up the same isn't rewritten" {
+  run_as_written()
+  text = "A  :  file News\n{pin}\n\"x\"  \"y\"  \"Z\""
+  io.save("rules", text)
+  Stdin.after(1s, each("q", "ppq", "w\x1b[B\rq"))
+  expect main() == 0 and io.read_text("rules") == text
+}
+
+test "pins that can't be saved are printed, with no command for the terminal" {
+  run_as_written()
+  io.save("mail", "Subject: =?utf-8?Q?a=1B[2J=0Ab=C2=9B=07?=\n")
+  Fs.free_bytes = 0
+  Stdin.after(1s, "pq")
+  expect main() == 1 and has_logged("can't save the change of pins")
+  expect Stdout.out.ends_with(news + bills + "[pins]\n" + `"" "a�[2J b��" "Inbox"` + "\n")
+}
+
 test "a save keeps the file's heading, ending, indentation and line endings" {
   run_as_written()
   Fs.files["rules"] = concat(["# Top\r\n\r\nA: stop\r\n\tB: stop\r\nC: stop\r\n# End\r\n"])
@@ -55,11 +83,12 @@ test "a file whose order ends up the same isn't rewritten" {
 
 test "a move that wasn't confirmed isn't saved" {
   run_as_written()
-  Stdin.after(1s, "pJ")
+  Fs.files["rules"] = concat([news, bills, pin])
+  Stdin.after(1s, "J")
   Stdin.after(2s, each("nq", "\x03"))
   _ = main()
   expect Stdout.out.contains("Refile") and Log.lines.is_empty()
-  expect Fs.files["rules"] == concat([news, bills])
+  expect Fs.files["rules"] == concat([news, bills, pin])
 }
 
 test "Ctrl-C isn't a success, and prints the new order without saving it" {
@@ -81,7 +110,13 @@ test "an edit that was made meanwhile isn't overwritten" {
   run_as_written()
   loaded = load_rules("rules")
   io.save("rules", "Edited: stop\n")
-  expect keep_order("rules", loaded, rules_file.parse(bills + news).0, :quit) fails Failure { .. }
+  expect keep_order(
+    "rules",
+    loaded,
+    rules_file.parse(bills + news).0,
+    loaded.pins,
+    :quit,
+  ) fails Failure { .. }
   expect Fs.files["rules"] == "Edited: stop\n" and Stdout.out == bills + news
 }
 
@@ -89,7 +124,7 @@ test "whatever fails during a save, the file holds the old order or the new one"
   loaded = load_rules("rules")
   reordered = rules_file.parse(bills + news).0
   simulate(() => sim.with_crashes(() => {
-    keep_order("rules", loaded, reordered, :quit) catch _ {}  // It may fail.
+    keep_order("rules", loaded, reordered, loaded.pins, :quit) catch _ {}  // It may fail.
   }))
 
   Disk.restart(Sim.below(9))
@@ -310,4 +345,45 @@ test "the wrong quotes are refused, with their line" {
   io.save("rules", "# A comment\n{line}\n")
   Stdin.after(1s, "q")
   expect main() == 1 and has_logged("line 2") and has_logged("straight double quotes")
+}
+
+const example_rules: [u8] = embed "../example/rules.txt"
+const example_mail: [u8] = embed "../example/inbox.mbox"
+
+fn save_example(ending: Str) {
+  run_as_written()
+  Fs.files["rules"] = concat([example_rules, ending])
+  Fs.files["mail"] = concat([example_mail])
+}
+
+// The screen that a run would open with.
+fn first_screen() -> Screen {
+  loaded = load_rules("rules")
+  Screen.new(Sorter.new(loaded.rules, read_source("mail"), loaded.pins), (120, 40))
+}
+
+test "a pin that covers no sample is reported and kept, and printed after Ctrl-C" {
+  old_pin = "[pins]\n" + `"" "Re: \"old\" news" "Gone"` + "\n"
+  save_example(old_pin)
+  var shown = first_screen()
+  expect not shown.press("").contains("misfiled")
+  _ = shown.press("r")
+  expect shown.dialog_text("Report").contains(`Pinsthatcovernosample“Re:"old"news”`)
+
+  new_pin = `"Cloudbox <no-reply@cloudbox.example>" "Your invoice for December" "Newsletters"`
+  both = concat([example_rules, old_pin, new_pin, "\n"])
+  if each(true, false) {
+    Stdin.after(1s, "pq")
+    expect main() == 0 and Fs.files["rules"] == both
+  } else {
+    Stdin.after(1s, "p\x03")
+    expect main() == 130 and Fs.files["rules"] == concat([example_rules, old_pin])
+    expect Stdout.out.ends_with(both)
+  }
+}
+
+test "a bad line among the pins is refused, with its number" {
+  line = each(`"A" "B" "D"`, `"x" "y"`, `"x" "y" ""`, "Late: file Late")
+  save_example("[pins]\n\"a\" \"b\" \"C\"\n{line}\n")
+  expect main() == 1 and has_logged("line 17")
 }

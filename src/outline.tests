@@ -50,7 +50,8 @@ fn parent_names(rules: Outline) -> Map<Text, Text> {
 test "a move changes no other rule's shared test, and every order can be saved and read back" (
   moves: List<(u8, Direction)>,
 ) {
-  var (rules, layout) = rules_file.parse("a: stop\n# b\nb: file B\n\tc: label c\nd: stop\ne: stop")
+  var (rules, pins, layout) =
+    rules_file.parse("a: stop\n# b\nb: file B\n\tc: label c\nd: stop\ne: stop")
   for (choice, direction) in moves {
     at = Int(choice) % rules.entries.size
     moved = rules.moved(at, direction) else continue
@@ -62,6 +63,6 @@ test "a move changes no other rule's shared test, and every order can be saved a
 
     expect before == now
     rules = moved.outline
-    expect rules_file.parse(rules_file.write(rules, layout)).0 == rules
+    expect rules_file.parse(rules_file.write(rules, pins, layout)).0 == rules
   }
 }

@@ -3,10 +3,17 @@ import unicode
 import ./message { Message }
 import ./outline { Outline }
 import ./route { inbox }
-import ./rule
+import ./rule { BadRule, match_key, quoted, with_plain_spaces }
 
 // Each space in `sender` and `subject` is a plain one, so that a pin fits on a line.
 pub data Pin { sender: Text, subject: Text, folder: Text }
+
+fn Pin.new(sender: Str, subject: Str, folder: Str) -> Pin {
+  Pin { sender: with_plain_spaces(sender), subject: with_plain_spaces(subject), folder }
+}
+
+// The pin's line in the rules file.
+pub fn Pin.line(self) -> Text { "{quoted(@sender)} {quoted(@subject)} {quoted(@folder)}" }
 
 // A sender and a subject, as `match_key` gives them. A pin covers all the samples with its key.
 pub data Key { sender: Text, subject: Text }
@@ -34,11 +41,7 @@ pub fn Pins.forbids(self, sample: Message, folder: Str) -> Bool {
 // A pin that replaces another is the newest.
 pub fn Pins.put(edit self, sample: Message, folder: Str) {
   @remove(sample)
-  @by_key[key_of(sample)] = Pin {
-    sender: rule.with_plain_spaces(sample.sender),
-    subject: rule.with_plain_spaces(sample.subject),
-    folder,
-  }
+  @by_key[key_of(sample)] = Pin.new(sample.sender, sample.subject, folder)
 }
 
 pub fn Pins.remove(edit self, sample: Message) {
@@ -46,6 +49,20 @@ pub fn Pins.remove(edit self, sample: Message) {
 
   // `swap_remove` would change the order of the others.
   if @by_key.has(removed) { @by_key.retain((key, _) => key != removed) }
+}
+
+// Adds the pin that's on a line of the rules file.
+pub fn Pins.add_line(edit self, line: Str) {
+  [sender, subject, folder] = rule.parse_quoted_texts(line)
+    else fail BadRule { reason: "expected a pin's sender, subject and folder" }
+  if folder.is_blank() { fail BadRule { reason: "a pin's folder can't be blank" } }
+
+  key = Key { sender: match_key(sender), subject: match_key(subject) }
+  if @by_key.has(key) {
+    fail BadRule { reason: "that sender and subject already have a pin" }
+  }
+
+  @by_key[key] = Pin.new(sender, subject, folder)
 }
 
 // The folders to choose from: Inbox, and then each other that a rule files in.
@@ -60,7 +77,7 @@ pub fn folders(rules: Outline) -> List<Text> {
 // Alphabetical order goes by neither case nor accents.
 fn base_letters(name: Str) -> Text {
   var letters = ""
-  for char in unicode.nfd(rule.match_key(name)).chars {
+  for char in unicode.nfd(match_key(name)).chars {
     if unicode.category(char) is not :nonspacing_mark { letters.push_char(char) }
   }
 

@@ -105,7 +105,7 @@ fn parse_name(edit input: scan.Scanner) -> Text {
   name
 }
 
-// Reads one word, or text in double quotes, where a backslash escapes a quote or a backslash.
+// Reads one word, or text in double quotes.
 fn parse_text(edit input: scan.Scanner) -> Text {
   if not eat_mark(edit input, "\"") {
     word = eat_word(edit input)
@@ -117,6 +117,11 @@ fn parse_text(edit input: scan.Scanner) -> Text {
     return word
   }
 
+  parse_to_closing_quote(edit input)
+}
+
+// A backslash escapes a quote or a backslash.
+fn parse_to_closing_quote(edit input: scan.Scanner) -> Text {
   var text = ""
   loop {
     text.add(input.eat_until_one_of(quote_or_escape))
@@ -130,6 +135,16 @@ fn parse_text(edit input: scan.Scanner) -> Text {
     }
   }
 }
+
+// Reads a line that has only texts in double quotes.
+pub fn parse_quoted_texts(line: Str) -> List<Text> {
+  var texts = List<Text>(), input = scan.new(line)
+  while eat_mark(edit input, "\"") { texts.push(parse_to_closing_quote(edit input)) }
+  if not input.is_at_end() { fail expected("text in straight double quotes") }
+  texts
+}
+
+pub fn quoted(text: Str) -> Text { "\"" + text.replace(`\`, `\\`).replace(`"`, `\"`) + "\"" }
 
 // A word that opens with one of these was meant to be quoted, so it wouldn't match as it stands.
 const wrong_quotes: List<Text> = ["'", "‘", "’", "“", "”", "„"]

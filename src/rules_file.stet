@@ -1,11 +1,14 @@
-// The file of rules: one rule on each line, indented under the rule whose test it shares.
+// The file of rules: one rule on each line, indented under the rule whose test it shares. Any
+// pins end it.
 import unicode
 import ./outline { Outline }
+import ./pins { Pins }
 import ./rule
 
 const byte_order_mark = "\u{feff}"
+const pins_heading = "[pins]"
 
-// All that a file holds besides its rules, so that saving a new order can keep it.
+// All that a file holds besides its rules and pins, so that saving a new order can keep it.
 pub data Layout {
   has_byte_order_mark: Bool = false,
   line_ending: Text = "\n",
@@ -18,7 +21,7 @@ pub data Layout {
 
 pub data BadLine { number: Int, reason: Text }
 
-pub fn parse(text: Str) -> (Outline, Layout) {
+pub fn parse(text: Str) -> (Outline, Pins, Layout) {
   var rules = Outline.new(), names = Set<Text>(), comments = List<Text>(), indents = List<Text>()
   var layout = Layout {
     has_byte_order_mark: text.starts_with(byte_order_mark),
@@ -26,7 +29,9 @@ pub fn parse(text: Str) -> (Outline, Layout) {
   }
 
   // `lines` drops the byte order mark.
-  for index, line in text.lines() {
+  lines = text.lines()
+  rules_end = lines.find_where(line => unicode.trim(line) == pins_heading) else lines.size
+  for index, line in lines[..rules_end] {
     number = index + 1
     (indent, content) = split_indent(line)
     if content.is_empty() or content.starts_with("#") {
@@ -49,7 +54,17 @@ pub fn parse(text: Str) -> (Outline, Layout) {
   }
 
   layout.ending = unindented(comments)
-  (rules, layout)
+  (rules, parse_pins(lines, rules_end + 1), layout)
+}
+
+fn parse_pins(lines: [Str], start: Int) -> Pins {
+  var pins = Pins.new()
+  for index in start..lines.size {
+    if lines[index].is_blank() { continue }
+    pins.add_line(lines[index]) catch e { fail BadLine { number: index + 1, reason: e.reason } }
+  }
+
+  pins
 }
 
 fn split_indent(line: Str) -> (Str, Str) {
@@ -79,7 +94,7 @@ fn take_heading(edit comments: List<Text>) -> List<Text> {
 
 fn unindented(lines: [Text]) -> List<Text> { lines.map(line => split_indent(line).1) }
 
-pub fn write(rules: Outline, layout: Layout) -> Text {
+pub fn write(rules: Outline, pins: Pins, layout: Layout) -> Text {
   var lines = copy layout.heading
   for entry in rules.entries {
     indent = layout.indent.repeat(entry.depth)
@@ -91,6 +106,8 @@ pub fn write(rules: Outline, layout: Layout) -> Text {
   }
 
   lines.extend(layout.ending)
+  if not pins.by_key.is_empty() { lines.push(pins_heading) }
+  for _, pin in pins.by_key { lines.push(pin.line()) }
 
   // Joining two files can leave a mark in a name. At the top, it would be read as the file's own.
   starts_with_mark = lines.first() is some(line) and line.starts_with(byte_order_mark)

@@ -16,8 +16,8 @@ const commented = """
 fn depths(text: Str) -> List<Size> { parse(text).0.entries.map(entry => entry.depth) }
 
 fn rewritten(text: Str) -> Text {
-  (rules, layout) = parse(text)
-  write(rules, layout)
+  (rules, pins, layout) = parse(text)
+  write(rules, pins, layout)
 }
 
 test "indentation nests the rules" {
@@ -27,7 +27,7 @@ test "indentation nests the rules" {
 }
 
 test "a comment belongs to the rule below it, unless it heads the file" {
-  (rules, layout) = parse(commented)
+  (rules, _, layout) = parse(commented)
   expect layout.heading == ["# My rules", ""] and layout.ending == ["# The end"]
   expect rules.entries[0].rule.comments == ["# About Acme"]
   expect rules.entries[1].rule.comments == ["# About bills"]
@@ -44,9 +44,9 @@ test "the first rule's comments are indented like any other's" {
 
 test "a name that begins with a byte order mark keeps it at the top of the file" {
   name = byte_order_mark + each("A", "# B")
-  (rules, layout) = parse(each("", byte_order_mark) + "A: stop\n{name}: stop\n")
+  (rules, pins, layout) = parse(each("", byte_order_mark) + "A: stop\n{name}: stop\n")
   moved = rules.moved(1, :up) else panic("it can move up")
-  expect parse(write(moved.outline, layout)).0 == moved.outline
+  expect parse(write(moved.outline, pins, layout)).0 == moved.outline
 }
 
 test "a mistake is reported with its line" {
@@ -67,4 +67,32 @@ test "a mistake is reported with its line" {
 
 test "a rule that's indented with no-break spaces, as on a web page, is nested" {
   expect depths("Acme: if sender contains acme\n\u{a0}\u{a0}Bills: file Bills") == [0, 1]
+}
+
+test "pins end the file, and blank lines among them are ignored" {
+  text = "A: stop\n# End\n [pins] \n\n  \"a\tb\"\u{a0}\"c\\d\"  \"E\tF\" \n \n\"\" \"\" \"G\""
+  ending = each("\n", "\r\n")
+  expect rewritten(text.replace("\n", ending))
+    == "A: stop\n# End\n[pins]\n\"a b\" \"c\\\\d\" \"E\tF\"\n\"\" \"\" \"G\"\n".replace(
+      "\n",
+      ending,
+    )
+  expect rewritten("A: stop\n[pins]\n\n") == "A: stop\n"
+  expect depths("[pins]: stop\n# [pins]\nB: stop") == [0, 0]
+}
+
+test "any other line among the pins is reported" {
+  line = each(
+    "# A comment",
+    "[pins]",
+    `x y Z`,
+    `"x" "y" Z`,
+    `"x" "y" "Z`,
+    `"x" "y" "Z" "W"`,
+    `"x" "y" "Z" # why`,
+    `"x" "y" " "`,
+    `“x” “y” “Z”`,
+    "\"A\tB\" \"C\" \"D\"",
+  )
+  expect parse("A: stop\n[pins]\n\"a b\" \"c\" \"D\"\n\n{line}") fails BadLine { number: 5, .. }
 }

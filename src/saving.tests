@@ -1,4 +1,6 @@
 // Draws a whole file of rules, reorders it, and checks every byte of what would be saved.
+import codec
+import ./message { Message }
 import ./outline { Direction, Outline }
 import ./rule { Rule, Test, match_key }
 import ./rules_file
@@ -204,7 +206,7 @@ test "a saved order has each rule once, in its own words and under its own comme
   moves: Moves,
 ) {
   typed = sheet.typed()
-  (rules, layout) = rules_file.parse(typed.text)
+  (rules, pins, layout) = rules_file.parse(typed.text)
   wanted = reordered(typed.rules, moves)
   var lines = copy typed.heading
   for entry in wanted.entries {
@@ -225,7 +227,7 @@ test "a saved order has each rule once, in its own words and under its own comme
     has_mark: sheet.has_mark or lines[0].starts_with("\u{feff}"),
   }
 
-  saved = rules_file.write(reordered(rules, moves), layout)
+  saved = rules_file.write(reordered(rules, moves), pins, layout)
   expect saved == expected.joined(lines)
   expect without_comments(rules_file.parse(saved).0) == without_comments(wanted)
 }
@@ -239,10 +241,44 @@ test "whatever is slipped into a file, if it's accepted then its rules survive a
   var chars = sheet.typed().text.char_list(), text = ""
   chars.insert(Int(place) % (chars.size + 1), each(slip, '\r', '\n', '\x0b', '\u{a0}', '\u{feff}'))
   for char in chars { text.push_char(char) }
-  (rules, layout) = rules_file.parse(text) catch _ { return }
+  (rules, pins, layout) = rules_file.parse(text) catch _ { return }
   if rules.entries.is_empty() { return }
 
   wanted = reordered(rules, moves)
-  saved = rules_file.write(wanted, layout)
+  saved = rules_file.write(wanted, pins, layout)
   expect without_comments(rules_file.parse(saved).0) == without_comments(wanted)
+}
+
+// An encoded header can hold any character, even a line ending.
+type Glyph = piece(Piece) | gap(Gap) | margin(Margin) | line_feed | other(Char)
+type Header = List<Glyph> where it.size <= 4
+
+fn encoded(glyphs: [Glyph]) -> Text {
+  text = glyphs
+    .map(glyph => match glyph {
+      :piece(piece) => Text(piece.text)
+      :gap(gap) => Text(gap.text)
+      :margin(margin) => Text(margin.text)
+      :line_feed => "\n"
+      :other(char) => "{char}"
+    })
+    .join("")
+
+  if text.is_empty() { "" } else { "=?utf-8?B?{codec.base64(text)}?=" }
+}
+
+test "pins are read back as they were saved, in order, and cover the same samples" (
+  sheet: Sheet,
+  drawn: List<(Header, Header, Value)>,
+) {
+  var (rules, pins, layout) = rules_file.parse(sheet.typed().text)
+  samples = drawn.map(((from, subject, _)) => Message.new(encoded(from), encoded(subject)))
+  for index, sample in samples { pins.put(sample, drawn[index].2.meaning()) }
+
+  saved = rules_file.write(rules, pins, layout)
+  (rules_again, pins_again, layout_again) = rules_file.parse(saved)
+  expect pins_again.by_key.into_list() == pins.by_key.into_list()
+  expect samples.all(sample => pins_again.folder_of(sample) is not none)
+  expect without_comments(rules_again) == without_comments(rules)
+  expect rules_file.write(rules_again, pins_again, layout_again) == saved
 }

@@ -111,15 +111,17 @@ pub spec fn is_reordering(a: Replay, b: Replay) -> Bool {
     and is_permutation(rules_in(a.outline.entries), rules_in(b.outline.entries))
 }
 
-pub fn Sorter.new(take rules: Outline, take messages: List<Message>) -> Sorter {
+pub fn Sorter.new(
+  take rules: Outline,
+  take messages: List<Message>,
+  take pins: Pins = Pins.new(),
+) -> Sorter {
   claim result.current.outline == rules
   claim result.current.messages.map(sample => sample.value) == messages
-  claim result.previous == result.current
-    and result.pins.by_key.is_empty()
-    and result.pending is none
+  claim result.previous == result.current and result.pins.value == pins and result.pending is none
 
   current = Frozen.of(Replay.new(rules, messages.map(sample => Frozen.of(sample))))
-  Sorter { current, previous: current, pins: Frozen.of(Pins.new()) }
+  Sorter { current, previous: current, pins: Frozen.of(pins) }
 }
 
 // The folder that the message at `index` is pinned to.

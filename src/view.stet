@@ -44,7 +44,7 @@ const help: List<Text> = [
   "m           go to the next message that's misfiled (✗)",
   "Enter       show the details in full",
   "r           report every misfiled message, unused rule and stolen message",
-  "q           save the order and quit",
+  "q           save the order and the pins, and quit",
   "Ctrl-C      quit without saving",
 ]
 

@@ -10,6 +10,7 @@ import extra/tui
 
 const news = "News: if subject contains monthly then file News\n"
 const bills = "Bills: if subject contains invoice then file Bills\n"
+const pin = "[pins]\n\"\" \"Monthly invoice\" \"News\"\n"
 
 // Plays the program's output on `screen`, which is a terminal emulator, until that shows `text`.
 fn wait_for(terminal: net.Conn, edit screen: tui.Pane, text: Str) {
@@ -44,5 +45,5 @@ fn main() {
   // Read to the end, since it can't end while the terminal's buffer is full.
   while tasks.limit_waits(10s, () => terminal.next()) is not none {}
   if not exec.wait_for_end(child) is :exited(0) { panic("it didn't end cleanly") }
-  if io.read_text("rules") != bills + news { panic("it didn't save the new order") }
+  if io.read_text("rules") != bills + news + pin { panic("it didn't save the order and the pin") }
 }
