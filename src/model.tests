@@ -1,5 +1,6 @@
 // Compares the sorter with a slow model that walks a tree of rules, and really stops at a stop.
 import ./explain
+import ./fix
 import ./message { Message }
 import ./outline { Direction }
 import ./rules_file
@@ -155,9 +156,8 @@ fn trimmed(first: Draft, others: [Draft]) -> List<Draft> {
   drafts
 }
 
-fn start(drafts: [Draft]) -> Sorter {
-  messages =
-    samples.map(sample => Message.new("{sample.sender.name}@x.example", sample.subject.name))
+fn start(drafts: [Draft], mail: [Sample] = samples) -> Sorter {
+  messages = mail.map(sample => Message.new("{sample.sender.name}@x.example", sample.subject.name))
   Sorter.new(rules_file.parse(written(drafts)).0, messages)
 }
 
@@ -432,4 +432,84 @@ test "the screen agrees with the model for each move among rules that compete, w
     :move(choice, direction),
     :move_and_confirm(choice, direction),
   ])
+}
+
+// Tries every run of K and of J on the tree. `kinds` says which of `samples` each message is, and
+// `pins` has a folder for each of those that's pinned. Returns the order, or why there's none.
+fn best_fix(tree: [Node], kinds: [Int], pins: Map<Int, Text>, target: Int) -> Text {
+  before = fates(tree)
+  wanted = pins.get(target) else return "not_pinned"
+  if before[target].folder == wanted { return "not_misfiled" }
+
+  // These are listed in the order that settles ties.
+  var fixes = List<(Int, Text)>(), excuse = "no_move"
+  names = indented_names(tree).map(name => Text(name.trim()))
+  for places in 1..names.size {
+    for direction in [Direction.up, Direction.down] {
+      for name in names {
+        var moved = copy tree, made = 0
+        while made < places and move_in(edit moved, name, direction) { made += 1 }
+        if made < places { continue }
+        after = fates(moved)
+        if after[target].folder != wanted { continue }
+        excuse = "pins_in_the_way"
+        refiled = kinds.filter(kind => after[kind].folder != before[kind].folder)
+        if refiled.any(kind => pins.get(kind) == before[kind].folder) { continue }
+        fixes.push((refiled.size, "{name} {direction} {indented_names(moved)}"))
+      }
+    }
+  }
+
+  fixes.sort_by(found => found.0)
+  if fixes.first() is some((_, best)) { best } else { excuse }
+}
+
+// Pins the first message to each folder in turn, and those in `held` to where they are.
+fn expect_best_fixes(drafts: [Draft], kinds: [Int], held: [Bool; 4]) {
+  var desk = start(drafts, kinds.map(kind => samples[kind])), pins = Map<Int, Text>()
+  tree = tree_of(desk, drafts)
+  for index, kind in kinds {
+    if not held[kind] { continue }
+    pins[kind] = fates(tree)[kind].folder
+    desk.pin(index, pins[kind])
+  }
+
+  for folder in ["Inbox", "red", "blue"] {
+    pins[kinds[0]] = folder
+    desk.pin(0, folder)
+    expect offered_fix(desk, drafts) == best_fix(tree, kinds, pins, kinds[0])
+  }
+}
+
+fn offered_fix(desk: Sorter, drafts: [Draft]) -> Text {
+  found = fix.find(desk.current.value, desk.pins.value, 0) catch e { return "{e}" }
+  order = Sorter.new(found.moved.outline, [])
+  name = found.moved.outline.entries[found.moved.at].rule.name
+  "{name} {found.direction} {indented_names(tree_of(order, drafts))}"
+}
+
+type Kind = Int where 0 <= it < 4
+type Kinds = List<Kind> where 1 <= it.size <= 8
+
+test "the fix that's offered is the model's best, and there's one whenever the model has one" (
+  first: Draft,
+  others: List<Draft>,
+  kinds: Kinds,
+  held: [Bool; 4],
+) {
+  expect_best_fixes(trimmed(first, others).first_items(7), kinds.map(kind => Int(kind)), held)
+}
+
+// Drawn rules seldom give several fixes to choose from.
+test "the fix is the model's best for every list of four rules that compete" {
+  filer = Draft { checks: [], label: none, folder: :red, stops: false, depth: 0 }
+  options = [
+    Draft { ..filer, checks: [:sender(:red)] },
+    Draft { ..filer, checks: [:subject(:red)], folder: :blue },
+    Draft { ..filer, checks: [:label(:red)], folder: :blue, depth: 1 },
+    Draft { ..filer, checks: [:subject(:red)], folder: none, label: :red },
+    Draft { ..filer, checks: [:label(:red)], folder: none, stops: true },
+  ]
+  drafts = List.filled_by(4, _ => options[each(0..5)])
+  expect_best_fixes(drafts, [0, 1, 2, 2, 3], [false, false, each(false, true), false])
 }

@@ -129,6 +129,19 @@ pub fn Outline.moved(self, at: Size, direction: Direction) -> Moved? {
   }
 }
 
+// The order after each repeat of a move, until the rule has nowhere to go.
+pub fn Outline.slide(self, at: Size, direction: Direction) -> List<Moved> {
+  require at < @entries.size
+
+  var orders = List<Moved>(), next = @moved(at, direction)
+  while next is some(moved) {
+    orders.push(moved)
+    next = moved.outline.moved(moved.at, direction)
+  }
+
+  orders
+}
+
 // No rule gains or loses a shared test, except that the moved rule and those under it gain their
 // neighbor's by going inward, or lose their parent's by going outward.
 pub proof fn a_move_keeps_the_nesting(
