@@ -1,4 +1,5 @@
 // The state of the interface, and what the user can do to it.
+import ./fix { NoFix }
 import ./outline { Direction }
 import ./sorter { Outcome, Sorter }
 
@@ -90,5 +91,20 @@ pub fn App.pin_to(edit self, folder: Str) {
     "Pinned to {folder}, so it's misfiled."
   } else {
     "Pinned to {folder}."
+  }
+}
+
+pub fn App.offer_fix(edit self) {
+  @notice.clear()
+  @desk.offer_fix(@selected_message) catch reason { @notice = @excuse(reason) }
+}
+
+fn App.excuse(self, reason: NoFix) -> Text {
+  folder = @desk.pinned_to(@selected_message)
+    else return "It isn't pinned, so it isn't misfiled. Press w to say where it belongs."
+  match reason {
+    :not_misfiled => "It isn't misfiled: it's already in {folder}."
+    :no_move => "No single move files it in {folder}"
+    :pins_in_the_way => "No fix: other pins are in the way of each move that files it in {folder}."
   }
 }

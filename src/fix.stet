@@ -8,7 +8,7 @@ import ./sorter { Replay }
 pub data Fix { moved: Moved, direction: Direction }
 
 // `pins_in_the_way` means that some moves would do, but that each misfiles another sample.
-pub type NoFix = not_pinned | not_misfiled | no_move | pins_in_the_way
+pub type NoFix = not_misfiled | no_move | pins_in_the_way
 
 // The least of these is offered: the samples that a fix refiles, the places that the rule goes,
 // whether that's downward, and where the rule is now.
@@ -18,7 +18,7 @@ pub fn find(now: Replay, pins: Pins, index: Size) -> Fix {
   require index < now.messages.size
 
   sample = now.messages[index].value
-  wanted = pins.folder_of(sample) else fail NoFix.not_pinned
+  wanted = pins.folder_of(sample) else fail NoFix.not_misfiled
   if now.routes[index].folder == wanted { fail NoFix.not_misfiled }
 
   var best: (Rank, Fix)? = none, obstacle = NoFix.no_move

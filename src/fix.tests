@@ -21,7 +21,7 @@ const c = "C: if subject contains c then file C"
 const d = "D: if subject contains d then file D"
 
 test "only a misfiled message has a fix" {
-  expect fixed([a, b], ["ab"], [""]) fails :not_pinned
+  expect fixed([a, b], ["ab"], [""]) fails :not_misfiled
   expect fixed([a, b], ["ab"], ["A"]) fails :not_misfiled
 }
 

@@ -3,7 +3,7 @@ import sim
 import sockets { FakeSignals }
 import system { FakeDisk, FakeEnv, FakeLog, FakeStdin, FakeStdout }
 import unix { FakeTerminal }
-import ./screen { Screen }
+import ./screen { Screen, down, escape, home }
 import ./sorter { Replay }
 
 const news = "News: if subject contains monthly then file News\n"
@@ -386,4 +386,104 @@ test "a bad line among the pins is refused, with its number" {
   line = each(`"A" "B" "D"`, `"x" "y"`, `"x" "y" ""`, "Late: file Late")
   save_example("[pins]\n\"a\" \"b\" \"C\"\n{line}\n")
   expect main() == 1 and has_logged("line 17")
+}
+
+// The keys that pin the message in `row` to the folder that w lists at `choice`.
+fn pinning(row: Size, choice: Size) -> Text { "\t{down.repeat(row)}w{down.repeat(choice)}\r" }
+
+fn order_of(shown: Screen) -> Text { shown.rule_rows().map(row => row.cut('|').0).join(",") }
+
+test "the example's invoice is pinned where it belongs, and fixed" {
+  save_example("")
+  var shown = first_screen()
+  before = order_of(shown)
+  _ = shown.press("w")
+  expect shown.dialog_text("Where").contains("InboxInvoicesJunkNewslettersTravelUrgentWorkEnter")
+  expect shown.press("{down}\r").contains("Messages (8), 1 misfiled")
+
+  question = shown.press("f")
+  expect question.contains("Move Invoices above Newsletters?")
+  expect question.contains("It refiles 2 messages:") and question.count("→") == 2
+  expect question.contains("Your invoice for December Newsletters → Invoices (pinned to Invoices)")
+  expect question.contains("Invoice 20417 Newsletters → Invoices │")
+  expect shown.press("K\rpwfq").contains("Move Invoices above")
+  expect shown.press(each("n", escape)).contains("1 misfiled") and order_of(shown) == before
+
+  after = shown.press("fy")
+  expect after.contains("Moved Invoices. 2 messages changed folder.")
+  expect not after.contains("misfiled") and shown.state.desk.pending is none
+  expect order_of(shown).starts_with("Spam,Bulk mail,Invoices,Newsletters,")
+  expect shown.state.selected_rule == 2
+  for index in [3, 0, 3] {
+    _ = shown.press("n")
+    expect shown.state.selected_message == index
+  }
+
+  Stdin.after(1s, pinning(0, 1) + "fyq")
+  line = `"Cloudbox <no-reply@cloudbox.example>" "Your invoice for December" "Invoices"`
+  expect main() == 0 and Fs.files["rules"].ends_with("\n[pins]\n{line}\n")
+  expect first_screen().message_rows()[0].starts_with("●|Your invoice for December|")
+}
+
+test "another pin is in the way of a fix, and stays as it was after a move by hand" {
+  save_example("")
+  var shown = first_screen()
+  refusal = shown.press(pinning(0, 1) + "{down.repeat(3)}p{home}f")
+  expect refusal.contains("other pins are in the way") and not refusal.contains("No single move")
+  expect shown.press("\t{down.repeat(7)}K").contains("Moved Invoices.")
+
+  question = shown.press("K")
+  expect question.contains("Your invoice for December Newsletters → Invoices (pinned to Invoices)")
+  expect question.contains("Invoice 20417 Newsletters → Invoices (pinned to Newsletters)")
+  expect shown.press("y").contains("Messages (8), 1 misfiled")
+  expect shown.press("m").contains("Misfiled: it's pinned to Newsletters")
+  expect shown.state.selected_message == 3
+}
+
+test "a nested rule is fixed within its shared test" {
+  save_example("")
+  var shown = first_screen()
+  question = shown.press(pinning(2, 5) + "f")
+  expect question.contains("Move Boss above Urgent?") and question.count("→") == 1
+  expect question.contains("Budget due today Work → Urgent")
+  _ = shown.press("y")
+  expect order_of(shown).contains("Work,  Boss,  Urgent,  Work mail")
+}
+
+test "a pin that no move can meet is saved, and taking it off restores the file" {
+  save_example("")
+  var shown = first_screen()
+  expect shown.press(pinning(6, 4) + "f").contains("No single move files it in Travel")
+
+  Stdin.after(1s, pinning(6, 4) + "fq")
+  line = `"Mum <mum@home.example>" "Photos from Sunday" "Travel"`
+  expect main() == 0 and Fs.files["rules"] == concat([example_rules, "[pins]\n{line}\n"])
+  expect first_screen().lines.any(row => row.contains("Messages (8), 1 misfiled"))
+
+  Stdin.after(1s, "mpq")
+  expect main() == 0 and Fs.files["rules"] == example_rules
+}
+
+test "a thief is moved down if that refiles less, and one pin covers two samples" {
+  run_as_written()
+  shop = "Shop: if sender contains shop then file Shop\n"
+  bank = "Bank: if sender contains bank then file Bank\n"
+  invoices = "Bills: if subject contains invoice then file Bills\n"
+  io.save("rules", shop + bank + invoices)
+  letters = [("a@shop", "Invoice 1"), ("b@bank", "Invoice 2"), ("a@shop", "INVOICE 1")]
+  io.save(
+    "mail",
+    letters
+      .map(((from, subject)) => { "From x\nFrom: {from}.example\nSubject: {subject}\n\n" })
+      .join(""),
+  )
+
+  var shown = first_screen()
+  expect shown.press(pinning(0, 2)).contains("Messages (3), 2 misfiled")
+  question = shown.press("f")
+  expect question.contains("Move Shop below Bills?") and question.contains("It refiles 2 messages:")
+
+  Stdin.after(1s, pinning(0, 2) + "fyq")
+  saved_pin = "[pins]\n" + `"a@shop.example" "Invoice 1" "Bills"` + "\n"
+  expect main() == 0 and io.read_text("rules") == bank + invoices + shop + saved_pin
 }

@@ -438,7 +438,7 @@ test "the screen agrees with the model for each move among rules that compete, w
 // `pins` has a folder for each of those that's pinned. Returns the order, or why there's none.
 fn best_fix(tree: [Node], kinds: [Int], pins: Map<Int, Text>, target: Int) -> Text {
   before = fates(tree)
-  wanted = pins.get(target) else return "not_pinned"
+  wanted = pins.get(target) else return "not_misfiled"
   if before[target].folder == wanted { return "not_misfiled" }
 
   // These are listed in the order that settles ties.

@@ -142,6 +142,13 @@ pub fn Outline.slide(self, at: Size, direction: Direction) -> List<Moved> {
   orders
 }
 
+// The rule that the one at `at` has just passed, by going up or down.
+pub fn Outline.last_passed(self, at: Size, direction: Direction) -> Size {
+  require at < @entries.size
+
+  if direction is :up { @branch_end(at) } else { @neighbor_above(at) else panic("it went down") }
+}
+
 // No rule gains or loses a shared test, except that the moved rule and those under it gain their
 // neighbor's by going inward, or lose their parent's by going outward.
 pub proof fn a_move_keeps_the_nesting(

@@ -66,3 +66,13 @@ test "a move changes no other rule's shared test, and every order can be saved a
     expect rules_file.parse(rules_file.write(rules, pins, layout)).0 == rules
   }
 }
+
+test "a slide passes each neighbor in turn, and names the one that it passed last" {
+  rules = from_sketch("a .b c .d e .f g")
+  (at, direction, passed) = each((6, Direction.up, "e c a"), (2, Direction.down, "e g"))
+  names = rules.slide(at, direction).map(moved => {
+    moved.outline.entries[moved.outline.last_passed(moved.at, direction)].rule.name
+  })
+
+  expect names.join(" ") == passed
+}

@@ -1,5 +1,6 @@
 // The order of the rules, with each sample's route through it. Every change of order goes through
 // this module, which holds back one that would refile a pinned message.
+import ./fix
 import ./late_labels { LateLabel }
 import ./message { Message }
 import ./outline { Direction, Moved, Outline, rules_in }
@@ -69,7 +70,12 @@ pub fn Replay.misfiled(self, pins: Pins) -> List<Size> {
 }
 
 // An order that may be adopted. `at` is where the moved rule is in it.
-pub data Proposal { replay: Frozen<Replay>, at: Size }
+pub data Proposal {
+  replay: Frozen<Replay>,
+  at: Size,
+  // Which way the rule goes, if this is a fix that's on offer.
+  fix_direction: Direction? = none,
+}
 
 // `moved` holds the rule's new position.
 pub type Outcome = moved(Size) | needs_confirmation | nowhere_to_go
@@ -196,6 +202,17 @@ pub fn Sorter.move(edit self, at: Size, direction: Direction) -> Outcome {
   @pending = Proposal { replay, at: moved.at }
   if not @pins_at_stake().is_empty() { return :needs_confirmation }
   @confirm()
+}
+
+// Makes the best fix for the message at `index` the pending move, or fails with why there's none.
+pub fn Sorter.offer_fix(edit self, index: Size) {
+  require index < @current.messages.size
+
+  claim @current == (old self).current and @previous == (old self).previous
+
+  found = fix.find(@current.value, @pins.value, index)
+  replay = Frozen.of(Replay.new(found.moved.outline, @current.messages))
+  @pending = Proposal { replay, at: found.moved.at, fix_direction: found.direction }
 }
 
 // The pinned messages whose folders the pending move would change.

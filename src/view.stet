@@ -42,6 +42,7 @@ const help: List<Text> = [
   "p           pin the selected message to its present folder, or unpin it",
   "w           choose the folder where it belongs, and pin it there",
   "m           go to the next message that's misfiled (✗)",
+  "f           find the one move that best fixes the selected message",
   "Enter       show the details in full",
   "r           report every misfiled message, unused rule and stolen message",
   "q           save the order and the pins, and quit",
@@ -108,20 +109,35 @@ fn handle_keys(edit state: App) {
 
   if ui.is_pressed(:char('p')) { state.toggle_pin() }
   if ui.is_pressed(:char('w')) { state.selected_folder = 0 }
+  if ui.is_pressed(:char('f')) { state.offer_fix() }
   if ui.is_pressed(:enter) { state.popup = :details }
   if ui.is_pressed(:char('r')) { state.popup = :report }
   if ui.is_pressed(:char('?')) { state.popup = :help }
   if ui.is_pressed(:char('q')) { ui.quit() }
 }
 
-// Only y confirms, so that a held key or a stray Enter can't.
 fn confirmation(edit state: App, proposal: Proposal) {
-  at_stake = state.desk.pins_at_stake()
-  pinned = at_stake.size.with_noun("pinned message", "pinned messages")
-  ui.dialog("confirm", "Refile {pinned}?", width: :percent(80), gap: 1, () => {
-    ui.text("Moving {proposal.replay.outline.entries[proposal.at].rule.name} would change:")
-    ui.scroll_list("at stake", at_stake.size, height: :at_most(8), row => {
-      refiling(state, proposal, at_stake[row])
+  rules = proposal.replay.outline
+  name = rules.entries[proposal.at].rule.name
+  if proposal.fix_direction is some(direction) {
+    side = if direction is :up { "above" } else { "below" }
+    passed = rules.entries[rules.last_passed(proposal.at, direction)].rule.name
+    refiled = sorter.refiled(state.desk.current.value, proposal.replay.value)
+    count = refiled.size.with_noun("message", "messages")
+    ask(edit state, proposal, "Fix", "Move {name} {side} {passed}?\nIt refiles {count}:", refiled)
+  } else {
+    at_stake = state.desk.pins_at_stake()
+    pinned = at_stake.size.with_noun("pinned message", "pinned messages")
+    ask(edit state, proposal, "Refile {pinned}?", "Moving {name} would change:", at_stake)
+  }
+}
+
+// Only y confirms, so that a held key or a stray Enter can't.
+fn ask(edit state: App, proposal: Proposal, title: Str, question: Str, listed: [Size]) {
+  ui.dialog("confirm", title, width: :percent(80), gap: 1, () => {
+    ui.text(question)
+    ui.scroll_list("refiled", listed.size, height: :at_most(8), row => {
+      refiling(state, proposal, listed[row])
     })
 
     ui.label("y move it  n keep the order", style: muted)

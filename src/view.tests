@@ -161,6 +161,11 @@ test "a move towards a pin's folder needs a y too, and the question shows that f
   expect order(screen) == "News Acme .Bills Tag" and screen.press("y").contains("● Last invoice")
 }
 
+test "f says why a message that isn't misfiled has no fix" {
+  expect screen_after("f").contains("It isn't pinned")
+  expect screen_after("pf").contains("It isn't misfiled: it's already in Inbox.")
+}
+
 test "a move can be declined" {
   var screen = start()
   shown = screen.press("{end}\t{end}pK" + each("n", escape))
