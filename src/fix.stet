@@ -1,4 +1,6 @@
 // Finds the one move that best takes a misfiled message to its pin's folder.
+import bitset { BitSet }
+import ./batch { Batch }
 import ./outline { Direction, Moved }
 import ./pins { Pins }
 import ./route
@@ -21,18 +23,20 @@ pub fn find(now: Replay, pins: Pins, index: Size) -> Fix {
   wanted = pins.folder_of(sample) else fail NoFix.not_misfiled
   if now.routes[index].folder == wanted { fail NoFix.not_misfiled }
 
+  batch = Batch.new(now)
+  protected = well_filed(now, pins)
   var best: (Rank, Fix)? = none, obstacle = NoFix.no_move
   for at in 0..now.outline.entries.size {
     for direction in [Direction.up, Direction.down] {
       for step, moved in now.outline.slide(at, direction) {
         if route.replay(moved.outline.entries, sample).folder != wanted { continue }
-        then = Replay.new(moved.outline, now.messages)
-        if then.misfiled(pins).any(other => not now.is_misfiled(pins, other)) {
+        refiled = batch.refiled(moved.outline.entries)
+        if refiled.has_any(protected) {
           obstacle = :pins_in_the_way
           continue
         }
 
-        rank = (sorter.refiled(now, then).size, step + 1, direction is :down, at)
+        rank = (refiled.count(), step + 1, direction is :down, at)
         if best is some((least, _)) and least < rank { continue }
         best = (rank, Fix { moved, direction })
       }
@@ -41,4 +45,14 @@ pub fn find(now: Replay, pins: Pins, index: Size) -> Fix {
 
   (_, fix) = best else fail obstacle
   fix
+}
+
+// The samples that are in their pins' folders.
+fn well_filed(now: Replay, pins: Pins) -> BitSet {
+  var indexes = BitSet.new()
+  for index, sample in now.messages {
+    if pins.folder_of(sample.value) == now.routes[index].folder { indexes.add(index) }
+  }
+
+  indexes
 }

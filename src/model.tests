@@ -1,4 +1,5 @@
 // Compares the sorter with a slow model that walks a tree of rules, and really stops at a stop.
+import ./batch { Batch }
 import ./explain
 import ./fix
 import ./message { Message }
@@ -432,6 +433,26 @@ test "the screen agrees with the model for each move among rules that compete, w
     :move(choice, direction),
     :move_and_confirm(choice, direction),
   ])
+}
+
+test "a batch refiles the samples that the model does, after any moves" (
+  first: Draft,
+  others: List<Draft>,
+  moves: List<(u8, Direction)>,
+) {
+  drafts = trimmed(first, others)
+
+  // The samples fill more than two words of a set, and each kind ends at a different place.
+  kinds = List.filled_by(150, index => index % (4 - index / 40))
+  var desk = start(drafts, kinds.map(kind => samples[kind]))
+  (batch, before) = (Batch.new(desk.current.value), fates(tree_of(desk, drafts)))
+  for (choice, direction) in moves.first_items(8) {
+    _ = desk.move(Int(choice) % drafts.size, direction)
+    after = fates(tree_of(desk, drafts))
+    refiled = batch.refiled(desk.current.outline.entries)
+    expect List.filled_by(kinds.size, index => refiled.has(index))
+      == kinds.map(kind => after[kind].folder != before[kind].folder)
+  }
 }
 
 // Tries every run of K and of J on the tree. `kinds` says which of `samples` each message is, and

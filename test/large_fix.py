@@ -1,0 +1,35 @@
+#!/usr/bin/env python3
+# Times f at the two sizes that have a time limit. Most of the rules are a chain of labels, so that
+# nearly every move of one takes the message to its pin's folder, and has to be tried on the rest.
+import random
+from on_terminal import running
+
+
+def check(rule_count, message_count, time_limit, is_all_pinned):
+    links = rule_count * 3 // 4
+    rules = ["Link 0: label l0"]
+    rules += [f"Link {n}: if label is l{n - 1} then label l{n}" for n in range(1, links)]
+    rules.append(f"Thief: if label is l{links - 1} and subject contains invoice then file News")
+    for n in range(rule_count - len(rules)):
+        rules.append(f'Topic {n}: if subject contains "<{n}>" then file Topic{n}')
+
+    chance = random.Random(1)
+    topics = [chance.randrange(rule_count - links - 1) for _ in range(message_count - 1)]
+    subjects = ["Invoice"] + [f"Invoice {n} <{topic}>" for n, topic in enumerate(topics)]
+    pins = ['"" "Invoice" "Inbox"']
+    if is_all_pinned:
+        pins += [f'"" "{subject}" "News"' for subject in subjects[1:]]
+    with open("rules", "w") as file:
+        file.write("\n".join(rules + ["[pins]"] + pins) + "\n")
+    with open("mail", "w") as file:
+        file.writelines(f"From x\nSubject: {subject}\n\n" for subject in subjects)
+
+    answer = "other pins are in the way" if is_all_pinned else "Move Link 1 above Link 0?"
+    with running("rules", "mail") as (_, press):
+        press("", "1 misfiled")
+        assert press("f", answer) < time_limit
+
+
+for is_all_pinned in [False, True]:
+    check(60, 2_000, 1, is_all_pinned)
+    check(200, 20_000, 10, is_all_pinned)
