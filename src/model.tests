@@ -504,9 +504,10 @@ fn expect_best_fixes(drafts: [Draft], kinds: [Int], held: [Bool; 4]) {
 
 fn offered_fix(desk: Sorter, drafts: [Draft]) -> Text {
   found = fix.find(desk.current.value, desk.pins.value, 0) catch e { return "{e}" }
-  order = Sorter.new(found.moved.outline, [])
-  name = found.moved.outline.entries[found.moved.at].rule.name
-  "{name} {found.direction} {indented_names(tree_of(order, drafts))}"
+  order = Sorter.new(found.replay.outline, [])
+  name = found.replay.outline.entries[found.at].rule.name
+  direction = found.fix_direction else panic("a fix has a direction")
+  "{name} {direction} {indented_names(tree_of(order, drafts))}"
 }
 
 type Kind = Int where 0 <= it < 4

@@ -133,8 +133,35 @@ pub fn Outline.moved(self, at: Size, direction: Direction) -> Moved? {
 pub fn Outline.slide(self, at: Size, direction: Direction) -> List<Moved> {
   require at < @entries.size
 
+  // Each order is one move on from the one before, and there's no move on from the last.
+  claim result.first() == @moved(at, direction)
+  claim every step in 0..result.size {
+    result[step].at < result[step].outline.entries.size
+      and result.get(step + 1) == result[step].outline.moved(result[step].at, direction)
+  }
+
+  claim every moved in result {
+    is_permutation(rules_in(moved.outline.entries), rules_in(@entries))
+  }
+
   var orders = List<Moved>(), next = @moved(at, direction)
   while next is some(moved) {
+    invariant (orders.first() else next) == @moved(at, direction)
+    invariant every step in 0..orders.size {
+      orders[step].at < orders[step].outline.entries.size
+        and (orders.get(step + 1) else next)
+          == orders[step].outline.moved(orders[step].at, direction)
+    }
+
+    invariant every done in orders {
+      is_permutation(rules_in(done.outline.entries), rules_in(@entries))
+    }
+
+    invariant if next is some(ahead) {
+      ahead.at < ahead.outline.entries.size
+        and is_permutation(rules_in(ahead.outline.entries), rules_in(@entries))
+    }
+
     orders.push(moved)
     next = moved.outline.moved(moved.at, direction)
   }

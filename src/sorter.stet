@@ -210,9 +210,7 @@ pub fn Sorter.offer_fix(edit self, index: Size) {
 
   claim @current == (old self).current and @previous == (old self).previous
 
-  found = fix.find(@current.value, @pins.value, index)
-  replay = Frozen.of(Replay.new(found.moved.outline, @current.messages))
-  @pending = Proposal { replay, at: found.moved.at, fix_direction: found.direction }
+  @pending = fix.find(@current.value, @pins.value, index)
 }
 
 // The pinned messages whose folders the pending move would change.
