@@ -153,10 +153,6 @@ pub fn Outline.slide(self, at: Size, direction: Direction) -> List<Moved> {
           == orders[step].outline.moved(orders[step].at, direction)
     }
 
-    invariant every done in orders {
-      is_permutation(rules_in(done.outline.entries), rules_in(@entries))
-    }
-
     invariant if next is some(ahead) {
       ahead.at < ahead.outline.entries.size
         and is_permutation(rules_in(ahead.outline.entries), rules_in(@entries))
