@@ -51,12 +51,14 @@
   that's taken out goes just after its old one.
 - A pin names a folder, and covers every sample with the same sender and subject, ignoring case and
   kind of space. `p` on any of them removes it, even if they're misfiled. No move changes a pin.
-- `w` lists Inbox and then every other folder that a rule files in, once each, alphabetically.
+- `w` lists Inbox and then every other folder that a rule files in, once each, alphabetically,
+  whatever their case and accents.
 - A move that changes a pinned message's folder needs `y` even if that's towards its pin's folder.
 - A fix takes one rule up or down any number of places, and only the final order counts. It may take
   a sample that's already misfiled to another wrong folder.
 - The fix that's offered refiles the fewest samples. Ties go to the fewest places, then to upward,
   then to the rule that's higher now. A place is one press of `K` or `J`.
+- After a fix, as after any move, its rule is selected and the focus stays in the list that had it.
 - The report begins with the misfiled samples, and ends with the pins that cover no sample. Either
   part is left out if it's empty.
 - Pins end the rules file, oldest first, below a line `[pins]`, which is left out if there are none.
