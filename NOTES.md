@@ -2,7 +2,8 @@
 
 ## Open questions about the spec
 - **How old is a pin that replaces another?** It counts as new, so it's saved last. But age alone
-  isn't a difference: if every pin ends up as it was loaded, and so does the order, `q` saves nothing.
+  isn't a difference: if every pin ends up as it was loaded, and so does the order, `q` saves
+  nothing.
 
 ## Rules that must always hold
 1. A rule sees only the labels that were added before its turn.
@@ -43,7 +44,8 @@
   ordinary letters.
 - A rule is still a thief if it files the message in the folder that its victim would have.
 - To find whom a stop intercepted, the message is run on as if no rule stopped it. So a stop is
-  blamed for a rule that only lacked a label from another stopped rule. Only the first stop is blamed.
+  blamed for a rule that only lacked a label from another stopped rule. Only the first stop is
+  blamed.
 - A rule that misses a message only because a label is added after its test is told so, with the
   name of the first rule that adds it. Stops are ignored here too, so one may still be in the way.
   The late label is named first, and that stop only once the label has been moved up.
@@ -87,5 +89,5 @@
   `From`, any spaces and a colon begin a field, and never separate messages.
 - A message that's quoted in an mbox with its `From ` line unescaped is a sample, if that line
   starts one as above. Content-Length is ignored.
-- The exit code is 0 after `q`, 1 for bad input or a failed save, 2 for a wrong command line, and 130
-  after Ctrl-C.
+- The exit code is 0 after `q`, 1 for bad input or a failed save, 2 for a wrong command line, and
+  130 after Ctrl-C.

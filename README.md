@@ -52,9 +52,9 @@ actions can be left out. Indent a rule to nest it under the test of the one abov
   a later rule that would have matched. "Would have" means if no rule had stopped the message.
 
 ## Pins
-A pin names a folder, and covers every sample with the same sender and subject, whatever their case.
-A sample shows `●` if it's in its pin's folder. Otherwise it's *misfiled*, and shows `✗`. Any move
-that changes a pinned message's folder needs a `y`, and no move changes a pin.
+A pin names a folder, and covers every sample with the same sender and subject, whatever their case
+and kinds of space. A sample shows `●` if it's in its pin's folder. Otherwise it's *misfiled*, and
+shows `✗`. Any move that changes a pinned message's folder needs a `y`, and no move changes a pin.
 
 A *fix* takes one rule up or down any number of places, so that the message is in its pin's folder
 and no other becomes misfiled. `f` offers the one that refiles the fewest samples, and lists them.

@@ -4,7 +4,7 @@ import contextlib, fcntl, os, pty, re, select, struct, subprocess, termios, time
 
 @contextlib.contextmanager
 def running(*arguments):
-    """Yields the child, and a function that types keys and returns how long some text took to show."""
+    """Yields the child, and a function that types keys and times the text that they show."""
     terminal, child_side = pty.openpty()
     fcntl.ioctl(child_side, termios.TIOCSWINSZ, struct.pack("HHHH", 24, 100, 0, 0))
     child = subprocess.Popen(
