@@ -1,15 +1,15 @@
 # Notes
 
 ## Open questions about the spec
-- **How old is a pin that replaces another?** It counts as new, so it's saved last. But age alone
-  isn't a difference: if every pin ends up as it was loaded, and so does the order, `q` saves
-  nothing.
+- **Should `u` ask before it changes a pinned message's folder?** The ticket for undo doesn't say.
+  It asks, as rule 3 and SPEC.md require of any move, even if the message would go back to its pin's
+  folder. After `n`, that move is still the next to be undone.
 
 ## Rules that must always hold
 1. A rule sees only the labels that were added before its turn.
 2. A nested rule only gets messages that passed the tests it's nested under, and nothing happens to
    a message after a rule has stopped it.
-3. A pinned message never changes folder unless I confirm that move.
+3. A pinned message never changes folder unless I confirm that move or undo.
 4. The routes that I see are those of the order that I see.
 5. Reordering and saving never lose, repeat or reword a rule.
 6. A rule is called unused exactly when it fires on no sample, and the rules that are blamed are
@@ -21,6 +21,8 @@
 10. An offered fix files the message in its pin's folder and misfiles no other. One is offered
     whenever there is one.
 11. Saving and loading never lose or alter a pin.
+12. Undoing a move gives back exactly the order from before it, nesting included.
+13. An undo never adds, removes or changes a pin.
 
 ## Other rules
 - Names of rules have to differ, whatever their case, and can't hold a colon.
@@ -60,11 +62,18 @@
   a sample that's already misfiled to another wrong folder.
 - The fix that's offered refiles the fewest samples. Ties go to the fewest places, then to upward,
   then to the rule that's higher now. A place is one press of `K` or `J`.
-- After a fix, as after any move, its rule is selected and the focus stays in the list that had it.
+- After a fix or an undo, as after any move, its rule is selected and the focus stays in the list
+  that had it.
+- `u` undoes this run's moves, newest first, even those that cancel out, as `J` and then `K` do. A
+  fix is one move. An undo isn't one, and nor is a move that was declined or had nowhere to go.
+- The `←` marks and `n` show what the last move or undo refiled. A `u` that's declined, or has
+  nothing to undo, leaves them as they were.
 - The report begins with the misfiled samples, and ends with the pins that cover no sample. Either
   part is left out if it's empty.
 - Pins end the rules file, oldest first, below a line `[pins]`, which is left out if there are none.
   Each kind of space in a pin's sender or subject is written as a plain one.
+- A pin that replaces another is the newest. But age alone is no reason to save: if every pin ends
+  up as it was loaded, and so does the order, `q` saves nothing.
 - Blank lines below `[pins]` are ignored, and aren't saved. Any other line that isn't a pin is an
   error, even a comment, and so is a blank folder or a second pin for one sender and subject.
 - Saving keeps each rule's wording, and the comments and blank lines above it move with it. Comments
