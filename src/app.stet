@@ -47,14 +47,17 @@ fn App.follow(edit self, outcome: Outcome, refusal: Str) {
   match outcome {
     :nowhere_to_go => @notice = refusal
     :needs_confirmation => @notice.clear()
-    :moved(at) => {
-      @selected_rule = at
-      name = @desk.current.outline.entries[at].rule.name
-      count = @refiled().size
-      effect = if count == 0 { "No message" } else { count.with_noun("message", "messages") }
-      @notice = "Moved {name}. {effect} changed folder."
-    }
+    :moved(at) => @announce("Moved", at)
+    :undone(at) => @announce("Undid the move of", at)
   }
+}
+
+fn App.announce(edit self, deed: Str, at: Size) {
+  @selected_rule = at
+  name = @desk.current.outline.entries[at].rule.name
+  count = @refiled().size
+  effect = if count == 0 { "No message" } else { count.with_noun("message", "messages") }
+  @notice = "{deed} {name}. {effect} changed folder."
 }
 
 fn App.refiled(self) -> List<Size> { sorter.refiled(@desk.previous.value, @desk.current.value) }

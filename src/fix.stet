@@ -12,7 +12,7 @@ pub type NoFix = not_misfiled | no_move | pins_in_the_way
 
 // The fix with the least rank is offered. That's the samples that it refiles, the places that the
 // rule goes, whether that's downward, and where the rule is now.
-data Candidate { rank: (Int, Int, Bool, Int), moved: Moved, direction: Direction }
+data Candidate { rank: (Int, Int, Bool, Int), from: Size, moved: Moved, direction: Direction }
 
 type Search {
   batch: Batch,
@@ -97,7 +97,12 @@ pub fn find(now: Replay, pins: Pins, index: Size) -> Proposal {
     panic("the batch refiled too little")
   }
 
-  Proposal { replay: Frozen.of(replay), at: chosen.moved.at, fix_direction: chosen.direction }
+  Proposal {
+    replay: Frozen.of(replay),
+    from: chosen.from,
+    at: chosen.moved.at,
+    change: :fix(chosen.direction),
+  }
 }
 
 // Tries the rule at `at` in each place that it can reach in one direction.
@@ -134,7 +139,7 @@ fn Search.try_slide(
 
     rank = (refiled.count(), step + 1, direction is :down, at)
     if @best is some(rival) and rival.rank < rank { continue }
-    @best = Candidate { rank, moved, direction }
+    @best = Candidate { rank, from: at, moved, direction }
   }
 }
 

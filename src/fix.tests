@@ -12,7 +12,8 @@ fn fixed(rules: [Str], subjects: [Str], folders: [Str]) -> Text {
 
   fix = find(Replay.new(rules_file.parse(rules.join("\n")).0, samples), pins, 0)
   names = fix.replay.outline.entries.map(entry => ".".repeat(entry.depth) + entry.rule.name)
-  "{names[fix.at]} {fix.fix_direction else panic("it has one")}: {names.join(" ")}"
+  :fix(direction) = fix.change else panic("it's a fix")
+  "{names[fix.at]} {direction}: {names.join(" ")}"
 }
 
 const a = "A: if subject contains a then file A"

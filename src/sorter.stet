@@ -69,24 +69,28 @@ pub fn Replay.misfiled(self, pins: Pins) -> List<Size> {
   indexes
 }
 
-// An order that may be adopted. `at` is where the moved rule is in it.
-pub data Proposal {
-  replay: Frozen<Replay>,
-  at: Size,
-  // Which way the rule goes, if this is a fix that's on offer.
-  fix_direction: Direction? = none,
-}
+// `step` is a move by one place or level, and `fix` holds which way its rule goes.
+pub type Change = step | fix(Direction) | undo
 
-// `moved` holds the rule's new position.
-pub type Outcome = moved(Size) | needs_confirmation | nowhere_to_go
+// An order that may be adopted. The moved rule is at `from` now, and at `at` in that order.
+pub data Proposal { replay: Frozen<Replay>, from: Size, at: Size, change: Change }
+
+// What it takes to undo a move: the order before it, and where it took its rule from and to. The
+// routes are far larger, so they're worked out again.
+pub data PastMove { before: Outline, from: Size, to: Size }
+
+// `moved` and `undone` hold the rule's new position.
+pub type Outcome = moved(Size) | undone(Size) | needs_confirmation | nowhere_to_go
 
 pub type Sorter {
   pub readonly current: Frozen<Replay>,
-  // What `current` was before the last move.
+  // What `current` was before the last move or undo.
   pub readonly previous: Frozen<Replay>,
   pub readonly pins: Frozen<Pins>,
-  // The move that's waiting to be confirmed.
+  // The move or undo that's waiting to be confirmed.
   pub readonly pending: Proposal? = none,
+  // The moves that haven't been undone, oldest first.
+  pub readonly history: List<Frozen<PastMove>> = [],
 }
   claim is_reordering(@previous.value, @current.value)
   claim if @pending is some(proposal) { is_reordering(proposal.replay.value, @current.value) }
@@ -198,8 +202,19 @@ pub fn Sorter.move(edit self, at: Size, direction: Direction) -> Outcome {
   }
 
   moved = @current.outline.moved(at, direction) else return :nowhere_to_go
-  replay = Frozen.of(Replay.new(moved.outline, @current.messages))
-  @pending = Proposal { replay, at: moved.at }
+  @propose(moved.outline, at, moved.at, :step)
+}
+
+// Goes back to the order from before the last move.
+pub fn Sorter.undo(edit self) -> Outcome {
+  last = @history.last() else return :nowhere_to_go
+  @propose(last.before, last.to, last.from, :undo)
+}
+
+// Adopts `order` at once, unless that would refile a pinned message.
+fn Sorter.propose(edit self, take order: Outline, from: Size, at: Size, change: Change) -> Outcome {
+  replay = Frozen.of(Replay.new(order, @current.messages))
+  @pending = Proposal { replay, from, at, change }
   if not @pins_at_stake().is_empty() { return :needs_confirmation }
   @confirm()
 }
@@ -227,18 +242,26 @@ pub fn Sorter.pins_at_stake(self) -> List<Size> {
   refiled(@current.value, proposal.replay.value).filter(index => @is_pinned(index))
 }
 
-// Makes the pending move.
+// Makes the pending move or undo.
 pub fn Sorter.confirm(edit self) -> Outcome {
   claim @pending is none
   claim match (old self).pending {
     some(proposal) => @current == proposal.replay
-      and result == :moved(proposal.at)
+      and result
+        == (if proposal.change is :undo { :undone(proposal.at) } else { :moved(proposal.at) })
       and @previous == (old self).current
     none => @current == (old self).current
   }
 
   proposal = @pending.take() else return :nowhere_to_go
   @previous = replace(edit @current, proposal.replay)
+  if proposal.change is :undo {
+    _ = @history.pop()
+    return :undone(proposal.at)
+  }
+
+  made = PastMove { before: @previous.outline, from: proposal.from, to: proposal.at }
+  @history.push(Frozen.of(made))
   :moved(proposal.at)
 }
 

@@ -64,3 +64,32 @@ test "a pin protects every sample that it covers, and any of them can take it of
   desk.toggle_pin(1)
   expect not desk.is_pinned(0)
 }
+
+test "each undo takes back one move, even if the moves cancel out" {
+  var desk = start()
+  _ = desk.move(1, :up)
+  between = desk.current
+  _ = desk.move(0, :down)
+  expect desk.undo() == :undone(0) and desk.current == between
+  expect desk.undo() == :undone(1) and desk.current == start().current
+  expect desk.undo() == :nowhere_to_go and desk.previous == between
+}
+
+test "a move that was canceled or had nowhere to go isn't there to undo" {
+  var desk = start()
+  desk.toggle_pin(0)
+  expect desk.move(1, :up) == :needs_confirmation
+  desk.cancel()
+  expect desk.move(0, :up) == :nowhere_to_go and desk.undo() == :nowhere_to_go
+}
+
+test "an undo that refiles a pinned message waits to be confirmed, and can be tried again" {
+  var desk = start()
+  _ = desk.move(1, :up)
+  desk.toggle_pin(0)
+  expect desk.undo() == :needs_confirmation and desk.pins_at_stake() == [0]
+  desk.cancel()
+  expect desk.folders()[0] == "Bills" and desk.undo() == :needs_confirmation
+  expect desk.confirm() == :undone(1) and desk.current == start().current
+  expect desk.pinned_to(0) == "Bills" and desk.undo() == :nowhere_to_go
+}

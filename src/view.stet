@@ -119,7 +119,7 @@ fn handle_keys(edit state: App) {
 fn confirmation(edit state: App, proposal: Proposal) {
   rules = proposal.replay.outline
   name = rules.entries[proposal.at].rule.name
-  if proposal.fix_direction is some(direction) {
+  if proposal.change is :fix(direction) {
     side = if direction is :up { "above" } else { "below" }
     passed = rules.entries[rules.last_passed(proposal.at, direction)].rule.name
     refiled = sorter.refiled(state.desk.current.value, proposal.replay.value)
