@@ -32,6 +32,11 @@ pub fn App.move_rule(edit self, direction: Direction) {
   @follow(outcome, dead_end(direction))
 }
 
+pub fn App.undo_move(edit self) {
+  outcome = @desk.undo()
+  @follow(outcome, "Nothing to undo.")
+}
+
 pub fn App.confirm_move(edit self) {
   outcome = @desk.confirm()
   @follow(outcome, "No move is waiting.")
@@ -42,7 +47,7 @@ pub fn App.cancel_move(edit self) {
   @notice = "The order is unchanged."
 }
 
-// Keeps the selection on the rule that moved, and says what the move did.
+// Keeps the selection on the rule that moved, and says what the move or undo did.
 fn App.follow(edit self, outcome: Outcome, refusal: Str) {
   match outcome {
     :nowhere_to_go => @notice = refusal

@@ -487,3 +487,109 @@ test "a thief is moved down if that refiles less, and one pin covers two samples
   saved_pin = "[pins]\n" + `"a@shop.example" "Invoice 1" "Bills"` + "\n"
   expect main() == 0 and io.read_text("rules") == bank + invoices + shop + saved_pin
 }
+
+// The keys that select the rule in `row`, while the rules have the focus.
+fn selecting(row: Size) -> Text { home + down.repeat(row) }
+
+fn example_screen() -> Screen {
+  save_example("")
+  first_screen()
+}
+
+const work = "Work,  Urgent,  Boss,  Work mail"
+const example_order = "Spam,Bulk mail,Newsletters,{work},Invoices,Travel"
+
+test "there's nothing to undo at first, or after a move with nowhere to go" {
+  var shown = example_screen()
+  expect shown.press("u").contains("Nothing to undo.")
+  expect shown.press("K").contains("already first")
+  expect shown.press("u").contains("Nothing to undo.")
+}
+
+test "two moves are undone in turn, each showing what it refiled, and then nothing is saved" {
+  var shown = example_screen()
+  keys = selecting(7) + "KK" + selecting(0) + "u"
+  expect shown.press(keys).contains("Undid the move of Invoices. 2 messages changed folder.")
+  expect order_of(shown) == "Spam,Bulk mail,Newsletters,Invoices,{work},Travel"
+  expect shown.state.selected_rule == 3
+  marked = shown.message_rows().filter(row => row.contains("←"))
+  expect marked.map(row => row.split('|').get(1)) == ["Your invoice for December", "Invoice 20417"]
+  expect marked.all(row => row.ends_with("|Newsletters ← Invoices"))
+  for index in [3, 0, 3] {
+    _ = shown.press("n")
+    expect shown.state.selected_message == index
+  }
+
+  second = shown.press("u")
+  expect second.contains("Undid the move of Invoices. No message changed folder.")
+  expect not second.contains("←") and order_of(shown) == example_order
+  expect shown.press("u").contains("Nothing to undo.")
+
+  Stdin.after(1s, keys + "uuq")
+  expect main() == 0 and Fs.files["rules"] == example_rules and Log.lines.is_empty()
+}
+
+test "a rule that was taken out of a shared test goes back to its place there" {
+  var shown = example_screen()
+  _ = shown.press(selecting(4) + "H")
+  expect order_of(shown).contains("Work,  Boss,  Work mail,Urgent")
+  _ = shown.press("u")
+  expect order_of(shown) == example_order and shown.state.selected_rule == 4
+}
+
+test "a move after an undo doesn't lose the moves before it, or bring back the one undone" {
+  var shown = example_screen()
+  _ = shown.press(selecting(8) + "K" + selecting(5) + "Ku")
+  expect order_of(shown) == "Spam,Bulk mail,Newsletters,{work},Travel,Invoices"
+  expect shown.message_rows()[2].starts_with("|Budget due today|")
+  expect shown.message_rows()[2].ends_with("|Work ← Urgent")
+  expect shown.press(selecting(0) + "Ju").contains("Undid the move of Spam.")
+  expect shown.press("u").contains("Undid the move of Travel. No message changed folder.")
+  expect shown.press("u").contains("Nothing to undo.") and order_of(shown) == example_order
+}
+
+test "one u undoes a whole fix, and doesn't bring back a pin" {
+  var shown = example_screen()
+  _ = shown.press(pinning(0, 1) + "fyp")
+  expect order_of(shown).starts_with("Spam,Bulk mail,Invoices,Newsletters,")
+  expect shown.press("u").contains("Undid the move of Invoices. 2 messages changed folder.")
+  expect order_of(shown) == example_order and shown.state.selected_rule == 7
+  expect shown.message_rows()[0].starts_with("|Your invoice for December|")
+  expect shown.message_rows()[0].ends_with("|Newsletters ← Invoices")
+  expect shown.press("u").contains("Nothing to undo.")
+}
+
+test "undoing a fix asks first while its message is pinned, and a declined fix isn't a move" {
+  var shown = example_screen()
+  expect shown.press(pinning(0, 1) + "fnu").contains("Nothing to undo.")
+  question = shown.press("fyu")
+  expect question.contains("Undoing the move of Invoices would change:")
+  expect question.contains("Your invoice for December Invoices → Newsletters (pinned to Invoices)")
+  expect shown.press("y").contains("Messages (8), 1 misfiled") and order_of(shown) == example_order
+}
+
+test "a move that was declined isn't undone" {
+  var shown = example_screen()
+  expect shown.press("p" + selecting(7) + "KK").contains("Refile 1 pinned message?")
+  expect shown.press("nu").contains("Undid the move of Invoices.")
+  expect order_of(shown) == example_order and shown.press("u").contains("Nothing to undo.")
+}
+
+test "a pin that's added after a move outlasts its undo, and is saved" {
+  var shown = example_screen()
+  keys = selecting(8) + "K\t{down.repeat(6)}pu"
+  expect shown.press(keys).contains("● Photos from Sunday") and order_of(shown) == example_order
+
+  Stdin.after(1s, keys + "q")
+  line = `"Mum <mum@home.example>" "Photos from Sunday" "Inbox"`
+  expect main() == 0 and Fs.files["rules"] == concat([example_rules, "[pins]\n{line}\n"])
+}
+
+test "the next run starts with nothing to undo" {
+  save_example("")
+  Stdin.after(1s, selecting(8) + "Kq")
+  expect main() == 0
+  var shown = first_screen()
+  expect shown.press("u").contains("Nothing to undo.")
+  expect order_of(shown) == "Spam,Bulk mail,Newsletters,{work},Travel,Invoices"
+}

@@ -38,7 +38,8 @@ const help: List<Text> = [
   "Tab         switch between rules and messages",
   "K J         move the rule up or down (or Shift-↑ ↓)",
   "L H         nest it under the rule above, or take it out (or Shift-→ ←)",
-  "n           go to the next message that the last move refiled",
+  "u           undo the last move or fix, and then the one before",
+  "n           go to the next message that the last move or undo refiled",
   "p           pin the selected message to its present folder, or unpin it",
   "w           choose the folder where it belongs, and pin it there",
   "m           go to the next message that's misfiled (✗)",
@@ -97,6 +98,7 @@ fn handle_keys(edit state: App) {
     }
   }
 
+  if ui.is_pressed(:char('u')) { state.undo_move() }
   if ui.is_pressed(:char('n')) {
     state.select_next_refiled()
     ui.focus("messages")
@@ -128,7 +130,8 @@ fn confirmation(edit state: App, proposal: Proposal) {
   } else {
     at_stake = state.desk.pins_at_stake()
     pinned = at_stake.size.with_noun("pinned message", "pinned messages")
-    ask(edit state, proposal, "Refile {pinned}?", "Moving {name} would change:", at_stake)
+    deed = if proposal.change is :undo { "Undoing the move of" } else { "Moving" }
+    ask(edit state, proposal, "Refile {pinned}?", "{deed} {name} would change:", at_stake)
   }
 }
 
@@ -140,7 +143,8 @@ fn ask(edit state: App, proposal: Proposal, title: Str, question: Str, listed: [
       refiling(state, proposal, listed[row])
     })
 
-    ui.label("y move it  n keep the order", style: muted)
+    verb = if proposal.change is :undo { "undo" } else { "move" }
+    ui.label("y {verb} it  n keep the order", style: muted)
     if ui.is_pressed(:char('y')) { state.confirm_move() }
     if ui.is_pressed(:char('n')) or ui.is_pressed(:escape) { state.cancel_move() }
   })

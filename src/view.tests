@@ -1,6 +1,6 @@
 import ./message { Message }
 import ./rules_file
-import ./screen { Screen, down, end, escape }
+import ./screen { Screen, down, end, escape, home }
 import ./sorter { Sorter }
 
 const rules = """
@@ -171,6 +171,42 @@ test "a move can be declined" {
   shown = screen.press("{end}\t{end}pK" + each("n", escape))
   expect not shown.contains("Refile") and order(screen) == "News Acme .Bills Tag"
 }
+
+test "u works from either list, selects the rule that goes back, and leaves the focus" {
+  var screen = start()
+  (keys, pane) = each(("", app.Pane.rules), ("\t", app.Pane.messages))
+  shown = screen.press("{down}J{home}{keys}u")
+  expect shown.contains("Undid the move of Acme. 1 message changed folder.")
+  expect order(screen) == "News Acme .Bills Tag"
+  expect screen.state.selected_rule == 1 and screen.state.pane == pane
+}
+
+test "an undo that refiles a pinned message asks first, even towards its pin's folder" {
+  var screen = start()
+  (keys, pin, mark) = each(("Kp", "Bills", "✗"), ("pKy", "Inbox", "●"))
+  question = screen.press("{end}\t{end}{keys}u")
+  expect question.contains("Refile 1 pinned message?") and question.contains("y undo it")
+  expect question.contains("Undoing the move of Tag would change:")
+  expect question.contains("Last invoice Bills → Inbox (pinned to {pin})")
+  expect screen.press("uuK\rp") == question
+
+  declined = screen.press(each("n", escape))
+  expect declined.contains("Bills ← Inbox") and order(screen) == "News Tag Acme .Bills"
+
+  shown = screen.press("uy")
+  expect shown.contains("Undid the move of Tag. 1 message changed folder.")
+  expect shown.contains("{mark} Last invoice Acme › Tag Inbox ← Bills")
+  expect screen.state.desk.pinned_to(2) == pin and screen.state.selected_rule == 3
+  expect screen.press("u").contains("Nothing to undo.") and order(screen) == "News Acme .Bills Tag"
+}
+
+test "u does nothing while a question, the folders or the report is open" {
+  var screen = start()
+  opened = screen.press("\t{end}pJJ" + each("\t{home}J", "w", "r"))
+  expect screen.press("u") == opened and order(screen) == "Acme .Bills Tag News"
+}
+
+test "the help gives u" { expect screen_after("?").contains("u undo the last move") }
 
 test "the details follow the selected rule or message" {
   expect screen_after(down).contains("Intercepted by News: “Monthly invoice”")
