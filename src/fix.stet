@@ -5,7 +5,7 @@ import ./batch { Batch }
 import ./outline { Direction, Moved, Outline, rules_in }
 import ./pins { Pins }
 import ./route
-import ./sorter { Proposal, Replay, is_reordering }
+import ./sorter { Change, Proposal, Replay, is_reordering }
 
 // `pins_in_the_way` means that some moves would do, but that each misfiles another sample.
 pub type NoFix = not_misfiled | no_move | pins_in_the_way
@@ -97,12 +97,8 @@ pub fn find(now: Replay, pins: Pins, index: Size) -> Proposal {
     panic("the batch refiled too little")
   }
 
-  Proposal {
-    replay: Frozen.of(replay),
-    from: chosen.from,
-    at: chosen.moved.at,
-    change: :fix(chosen.direction),
-  }
+  change = Change.fix(chosen.from, chosen.direction)
+  Proposal { replay: Frozen.of(replay), at: chosen.moved.at, change }
 }
 
 // Tries the rule at `at` in each place that it can reach in one direction.

@@ -12,7 +12,7 @@ fn fixed(rules: [Str], subjects: [Str], folders: [Str]) -> Text {
 
   fix = find(Replay.new(rules_file.parse(rules.join("\n")).0, samples), pins, 0)
   names = fix.replay.outline.entries.map(entry => ".".repeat(entry.depth) + entry.rule.name)
-  :fix(direction) = fix.change else panic("it's a fix")
+  :fix(_, direction) = fix.change else panic("it's a fix")
   "{names[fix.at]} {direction}: {names.join(" ")}"
 }
 

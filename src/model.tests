@@ -506,7 +506,7 @@ fn offered_fix(desk: Sorter, drafts: [Draft]) -> Text {
   found = fix.find(desk.current.value, desk.pins.value, 0) catch e { return "{e}" }
   order = Sorter.new(found.replay.outline, [])
   name = found.replay.outline.entries[found.at].rule.name
-  :fix(direction) = found.change else panic("a fix has a direction")
+  :fix(_, direction) = found.change else panic("a fix has a direction")
   "{name} {direction} {indented_names(tree_of(order, drafts))}"
 }
 

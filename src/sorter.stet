@@ -69,15 +69,11 @@ pub fn Replay.misfiled(self, pins: Pins) -> List<Size> {
   indexes
 }
 
-// `step` is a move by one place or level, and `fix` holds which way its rule goes.
-pub type Change = step | fix(Direction) | undo
+// `step` is a move by one place or level. `from` is where the rule is in the current order.
+pub type Change = step(from: Size) | fix(from: Size, direction: Direction) | undo
 
-// An order that may be adopted. The moved rule is at `from` now, and at `at` in that order.
-pub data Proposal { replay: Frozen<Replay>, from: Size, at: Size, change: Change }
-
-// What it takes to undo a move: the order before it, and where it took its rule from and to. The
-// routes are far larger, so they're worked out again.
-pub data PastMove { before: Outline, from: Size, to: Size }
+// An order that may be adopted. `at` is where the moved rule is in it.
+pub data Proposal { replay: Frozen<Replay>, at: Size, change: Change }
 
 // `moved` and `undone` hold the rule's new position.
 pub type Outcome = moved(Size) | undone(Size) | needs_confirmation | nowhere_to_go
@@ -89,8 +85,9 @@ pub type Sorter {
   pub readonly pins: Frozen<Pins>,
   // The move or undo that's waiting to be confirmed.
   pub readonly pending: Proposal? = none,
-  // The moves that haven't been undone, oldest first.
-  pub readonly history: List<Frozen<PastMove>> = [],
+  // For each move that hasn't been undone, oldest first, the order before it and where its rule
+  // was. The routes are far larger, so an undo works them out again.
+  pub readonly history: List<Frozen<Moved>> = [],
 }
   claim is_reordering(@previous.value, @current.value)
   claim if @pending is some(proposal) { is_reordering(proposal.replay.value, @current.value) }
@@ -202,19 +199,19 @@ pub fn Sorter.move(edit self, at: Size, direction: Direction) -> Outcome {
   }
 
   moved = @current.outline.moved(at, direction) else return :nowhere_to_go
-  @propose(moved.outline, at, moved.at, :step)
+  @propose(moved, :step(at))
 }
 
 // Goes back to the order from before the last move.
 pub fn Sorter.undo(edit self) -> Outcome {
   last = @history.last() else return :nowhere_to_go
-  @propose(last.before, last.to, last.from, :undo)
+  @propose(last.value, :undo)
 }
 
-// Adopts `order` at once, unless that would refile a pinned message.
-fn Sorter.propose(edit self, take order: Outline, from: Size, at: Size, change: Change) -> Outcome {
-  replay = Frozen.of(Replay.new(order, @current.messages))
-  @pending = Proposal { replay, from, at, change }
+// Adopts the order at once, unless that would refile a pinned message.
+fn Sorter.propose(edit self, take moved: Moved, change: Change) -> Outcome {
+  replay = Frozen.of(Replay.new(moved.outline, @current.messages))
+  @pending = Proposal { replay, at: moved.at, change }
   if not @pins_at_stake().is_empty() { return :needs_confirmation }
   @confirm()
 }
@@ -255,14 +252,16 @@ pub fn Sorter.confirm(edit self) -> Outcome {
 
   proposal = @pending.take() else return :nowhere_to_go
   @previous = replace(edit @current, proposal.replay)
-  if proposal.change is :undo {
-    _ = @history.pop()
-    return :undone(proposal.at)
+  match proposal.change {
+    :step(from) | :fix(from, _) => {
+      @history.push(Frozen.of(Moved { outline: @previous.outline, at: from }))
+      :moved(proposal.at)
+    }
+    :undo => {
+      _ = @history.pop()
+      :undone(proposal.at)
+    }
   }
-
-  made = PastMove { before: @previous.outline, from: proposal.from, to: proposal.at }
-  @history.push(Frozen.of(made))
-  :moved(proposal.at)
 }
 
 pub fn Sorter.cancel(edit self) {

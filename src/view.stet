@@ -121,7 +121,7 @@ fn handle_keys(edit state: App) {
 fn confirmation(edit state: App, proposal: Proposal) {
   rules = proposal.replay.outline
   name = rules.entries[proposal.at].rule.name
-  if proposal.change is :fix(direction) {
+  if proposal.change is :fix(_, direction) {
     side = if direction is :up { "above" } else { "below" }
     passed = rules.entries[rules.last_passed(proposal.at, direction)].rule.name
     refiled = sorter.refiled(state.desk.current.value, proposal.replay.value)
