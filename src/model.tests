@@ -14,7 +14,7 @@ type Check = sender(Word) | subject(Word) | label(Word)
 type Draft { checks: List<Check>, label: Word?, folder: Word?, stops: Bool, depth: u8 }
 type Node { name: Text, draft: Draft, children: List<Node> = [] }
 type Sample { sender: Word, subject: Word }
-type Step = move(u8, Direction) | move_and_confirm(u8, Direction) | pin(u8)
+type Step = move(u8, Direction) | move_and_confirm(u8, Direction) | pin(u8) | undo(agrees: Bool)
 
 const samples = [
   Sample { sender: :red, subject: :red },
@@ -242,7 +242,7 @@ test "folders, counts, thefts and late labels agree with the model after any mov
   var desk = start(drafts)
   expect_agreement(desk, drafts)
 
-  for step in steps.first_items(20) {
+  for step in steps.first_items(27) {
     match step {
       :pin(choice) => desk.toggle_pin(Int(choice) % samples.size)
       :move(choice, direction) => _ = desk.move(Int(choice) % drafts.size, direction)
@@ -251,6 +251,7 @@ test "folders, counts, thefts and late labels agree with the model after any mov
           _ = desk.confirm()
         }
       }
+      :undo(agrees) => if desk.undo() is :needs_confirmation and agrees { _ = desk.confirm() }
     }
 
     expect_agreement(desk, drafts)
@@ -307,7 +308,13 @@ fn indented_names(nodes: [Node]) -> List<Text> {
 }
 
 // What the user should see, kept without looking at the program.
-type Expected { tree: List<Node>, before_move: List<Node>, pins: Map<Int, Text> = Map() }
+type Expected {
+  tree: List<Node>,
+  before_move: List<Node>,
+  pins: Map<Int, Text> = Map(),
+  // The name of each rule that has moved and not gone back, with the tree from before.
+  to_undo: List<(Text, List<Node>)> = [],
+}
 
 fn Expected.rule_rows(self) -> List<Text> {
   all = fates(@tree)
@@ -370,7 +377,35 @@ fn Expected.move(edit self, edit shown: Screen, choice: u8, direction: Direction
   row = Int(choice) % names.size
   var proposed = copy @tree
   can_move = move_in(edit proposed, names[row].trim(), direction)
-  asked = shown.press(home + down.repeat(row) + key_for(direction))
+  keys = home + down.repeat(row) + key_for(direction)
+  if @try_order(edit shown, keys, proposed, agrees) and can_move {
+    @to_undo.push((names[row].trim(), @tree))
+    @before_move = replace(edit @tree, proposed)
+  }
+}
+
+fn Expected.undo(edit self, edit shown: Screen, agrees: Bool) {
+  (name, earlier) = copy @to_undo.last() else {
+    expect shown.press("u").contains("Nothing to undo.")
+    return
+  }
+
+  if not @try_order(edit shown, home + "u", earlier, agrees) { return }
+  @before_move = replace(edit @tree, earlier)
+  _ = @to_undo.pop()
+  effect: Text = match @message_rows().count(row => row.contains("←")) {
+    0 => "No message"
+    1 => "1 message"
+    count => "{count} messages"
+  }
+
+  expect shown.press("").contains("Undid the move of {name}. {effect} changed folder.")
+  expect indented_names(@tree)[shown.state.selected_rule].trim() == name
+}
+
+// Presses keys that should lead to `proposed`, and answers any question. False if that's declined.
+fn Expected.try_order(self, edit shown: Screen, keys: Str, proposed: [Node], agrees: Bool) -> Bool {
+  asked = shown.press(keys)
     .lines()
     .filter_map(line => line.split_text("│").first_where(cell => cell.contains("→")))
     .map(cell => Text(cell.trim()))
@@ -380,7 +415,7 @@ fn Expected.move(edit self, edit shown: Screen, choice: u8, direction: Direction
     _ = shown.press(if agrees { "y" } else { "n" })
   }
 
-  if can_move and (asked.is_empty() or agrees) { @before_move = replace(edit @tree, proposed) }
+  asked.is_empty() or agrees
 }
 
 // The focus stays in the list of rules between steps.
@@ -401,6 +436,7 @@ fn expect_screens(drafts: [Draft], pins: [Bool; 4], steps: [Step]) {
       :move(choice, direction) => expected.move(edit shown, choice, direction, agrees: false)
       :move_and_confirm(choice, direction) =>
         expected.move(edit shown, choice, direction, agrees: true)
+      :undo(agrees) => expected.undo(edit shown, agrees)
     }
 
     expect shown.rule_rows() == expected.rule_rows()
@@ -415,11 +451,11 @@ test "both lists and the confirmation show what the model does, after any keys" 
   pins: [Bool; 4],
   steps: List<Step>,
 ) {
-  expect_screens(trimmed(first, others), pins, steps.first_items(8))
+  expect_screens(trimmed(first, others), pins, steps.first_items(11))
 }
 
 // Drawn moves seldom refile several pinned messages at once.
-test "the screen agrees with the model for each move among rules that compete, with all pinned" {
+test "the screen agrees with the model for each move and its undo among rules that compete, with all pinned" {
   filer = Draft { checks: [], label: none, folder: :red, stops: false, depth: 0 }
   drafts = [
     Draft { ..filer, checks: [:sender(:red)] },
@@ -432,7 +468,21 @@ test "the screen agrees with the model for each move among rules that compete, w
   expect_screens(drafts, [true; 4], [
     :move(choice, direction),
     :move_and_confirm(choice, direction),
+    :undo(agrees: false),
+    :undo(agrees: true),
+    :undo(agrees: true),
   ])
+}
+
+// Drawn steps seldom go back more than a move or two.
+test "the screen agrees with the model all the way back from any steps" (
+  first: Draft,
+  others: List<Draft>,
+  steps: List<Step>,
+) {
+  made = steps.first_items(6)
+  undos = List.filled(made.size + 1, Step.undo(agrees: true))
+  expect_screens(trimmed(first, others), [false; 4], made + undos)
 }
 
 test "a batch refiles the samples that the model does, after any moves" (
@@ -499,7 +549,21 @@ fn expect_best_fixes(drafts: [Draft], kinds: [Int], held: [Bool; 4]) {
     pins[kinds[0]] = folder
     desk.pin(0, folder)
     expect offered_fix(desk, drafts) == best_fix(tree, kinds, pins, kinds[0])
+    expect_one_undo_of_a_fix(desk)
   }
+}
+
+fn expect_one_undo_of_a_fix(before: Sorter) {
+  var desk = copy before
+  desk.offer_fix(0) catch _ { return }  // Whether there's a fix is compared above.
+  :moved(at) = desk.confirm() else panic("a fix was offered")
+  moved = desk.current.outline.entries[at].rule
+
+  // The fix refiled a pinned message, so its undo does too.
+  expect desk.undo() is :needs_confirmation
+  expect desk.confirm() is :undone(back) and desk.current.outline.entries[back].rule == moved
+  expect desk.current == before.current and desk.pins == before.pins
+  expect desk.undo() is :nowhere_to_go
 }
 
 fn offered_fix(desk: Sorter, drafts: [Draft]) -> Text {

@@ -1,6 +1,6 @@
 #!/usr/bin/env python3
-# Moves a rule among 300 with 20,000 samples from an mbox and as many from a Maildir, and checks the
-# order that's saved.
+# Moves a rule among 300 with 20,000 samples from an mbox and as many from a Maildir, undoes that and
+# makes it again, and checks the order that's saved.
 import os
 from on_terminal import running
 
@@ -28,6 +28,10 @@ with open("mail", "w") as file:
 with running("rules", "mail", "maildir") as (child, press):
     press("", f"({2 * MESSAGES})")
     refiled = 2 * sum(n % 100 == 0 and n % 7 == 0 for n in range(MESSAGES))
+    press("J", f"{refiled} messages changed folder")
+    # Only the cells that change are drawn, which splits "Undid the".
+    press("u", f"move of Everything. {refiled} messages changed folder")
+    press("u", "Nothing")
     press("J", f"{refiled} messages changed folder")
     press("r", "Unused on these samples")
     press("qq", "saved the new order")
