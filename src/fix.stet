@@ -67,6 +67,8 @@ pub fn find(now: Replay, pins: Pins, index: Size) -> Proposal {
       }
   }
 
+  claim if succeeds { result.change is :fix(_, _) }
+
   // A misfiled message goes without only if no run of ups or of downs is a fix.
   claim if fails and now.is_misfiled(pins, index) {
     every at in 0..now.outline.entries.size {

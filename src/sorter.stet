@@ -91,6 +91,16 @@ pub type Sorter {
 }
   claim is_reordering(@previous.value, @current.value)
   claim if @pending is some(proposal) { is_reordering(proposal.replay.value, @current.value) }
+  claim every earlier in @history { has_same_rules(earlier.outline, @current.outline) }
+  claim if @pending is some(proposal) and proposal.change is :undo {
+    @would_restore(proposal.replay.outline, proposal.at)
+  }
+  // Whatever is done, undoing every move would give back the order that was loaded.
+  claim every method { @first_order() == (old self).first_order() }
+  // Pinning, and a move that's only offered or is declined, leave what can be undone as it was.
+  claim every method except [move, undo, propose, confirm] {
+    @history == (old self).history and @current == (old self).current
+  }
   // Whatever is done, the rules and the samples stay the same.
   claim every method { is_reordering(@current.value, (old self).current.value) }
   // Nothing but a confirmation changes the folder of a pinned message.
@@ -114,8 +124,28 @@ pub spec fn keeps_pinned(before: Sorter, after: Sorter) -> Bool {
 }
 
 pub spec fn is_reordering(a: Replay, b: Replay) -> Bool {
-  a.messages == b.messages
-    and is_permutation(rules_in(a.outline.entries), rules_in(b.outline.entries))
+  a.messages == b.messages and has_same_rules(a.outline, b.outline)
+}
+
+spec fn has_same_rules(a: Outline, b: Outline) -> Bool {
+  is_permutation(rules_in(a.entries), rules_in(b.entries))
+}
+
+// The order that's left once there's nothing to undo.
+pub spec fn Sorter.first_order(self) -> Outline {
+  if @history.first() is some(earliest) { earliest.outline } else { @current.outline }
+}
+
+// The next undo would give back `order`, and its rule would be at `at`.
+spec fn Sorter.would_restore(self, order: Outline, at: Size) -> Bool {
+  @history.last() is some(last) and last.outline == order and last.at == at
+}
+
+// `later` has one more move to undo, which would give back the order of `earlier`.
+spec fn is_one_move_on(earlier: Sorter, later: Sorter) -> Bool {
+  later.history.last() is some(last)
+    and last.outline == earlier.current.outline
+    and later.history[..later.history.size - 1] == earlier.history
 }
 
 pub fn Sorter.new(
@@ -126,6 +156,7 @@ pub fn Sorter.new(
   claim result.current.outline == rules
   claim result.current.messages.map(sample => sample.value) == messages
   claim result.previous == result.current and result.pins.value == pins and result.pending is none
+  claim result.history.is_empty()
 
   current = Frozen.of(Replay.new(rules, messages.map(sample => Frozen.of(sample))))
   Sorter { current, previous: current, pins: Frozen.of(pins) }
@@ -184,8 +215,11 @@ pub fn Sorter.move(edit self, at: Size, direction: Direction) -> Outcome {
       and now_at == moved.at
       and @previous == (old self).current
       and @pending is none
+      and is_one_move_on(old self, self)
   } else {
-    @current == (old self).current and @previous == (old self).previous
+    @current == (old self).current
+      and @previous == (old self).previous
+      and @history == (old self).history
   }
 
   // A possible move is held back only if it would refile a pinned message.
@@ -196,6 +230,7 @@ pub fn Sorter.move(edit self, at: Size, direction: Direction) -> Outcome {
       and (old self).current.outline.moved(at, direction) is some(moved)
       and proposal.replay.outline == moved.outline
       and proposal.at == moved.at
+      and proposal.change == :step(at)
   }
 
   moved = @current.outline.moved(at, direction) else return :nowhere_to_go
@@ -204,12 +239,33 @@ pub fn Sorter.move(edit self, at: Size, direction: Direction) -> Outcome {
 
 // Goes back to the order from before the last move.
 pub fn Sorter.undo(edit self) -> Outcome {
+  claim if result is :undone(at) {
+    is_one_move_on(self, old self)
+      and (old self).would_restore(@current.outline, at)
+      and @previous == (old self).current
+      and @pending is none
+  } else {
+    @current == (old self).current
+      and @previous == (old self).previous
+      and @history == (old self).history
+  }
+
+  // Any move can be undone, and that's held back only if it would refile a pinned message.
+  claim result is not :moved(_)
+  claim (result is :nowhere_to_go) == (old self).history.is_empty()
+  claim if result is :needs_confirmation {
+    not @pins_at_stake().is_empty() and @pending is some(proposal) and proposal.change is :undo
+  }
+
   last = @history.last() else return :nowhere_to_go
   @propose(last.value, :undo)
 }
 
 // Adopts the order at once, unless that would refile a pinned message.
 fn Sorter.propose(edit self, take moved: Moved, change: Change) -> Outcome {
+  proved require has_same_rules(moved.outline, @current.outline)
+  proved require if change is :undo { @would_restore(moved.outline, moved.at) }
+
   replay = Frozen.of(Replay.new(moved.outline, @current.messages))
   @pending = Proposal { replay, at: moved.at, change }
   if not @pins_at_stake().is_empty() { return :needs_confirmation }
@@ -221,6 +277,7 @@ pub fn Sorter.offer_fix(edit self, index: Size) {
   require index < @current.messages.size
 
   claim @current == (old self).current and @previous == (old self).previous
+  claim if succeeds { @pending is some(proposal) and proposal.change is :fix(_, _) }
 
   @pending = fix.find(@current.value, @pins.value, index)
 }
@@ -248,6 +305,12 @@ pub fn Sorter.confirm(edit self) -> Outcome {
         == (if proposal.change is :undo { :undone(proposal.at) } else { :moved(proposal.at) })
       and @previous == (old self).current
     none => @current == (old self).current
+  }
+
+  claim match (old self).pending {
+    some(proposal) if proposal.change is :undo => is_one_move_on(self, old self)
+    some(_) => is_one_move_on(old self, self)
+    none => @history == (old self).history
   }
 
   proposal = @pending.take() else return :nowhere_to_go

@@ -74,6 +74,9 @@ pub fn show(edit state: App) {
   // No key loses, repeats or changes a rule or a sample.
   claim is_reordering(state.desk.current.value, (old state).desk.current.value)
 
+  // No key loses the way back to the order that was loaded.
+  claim state.desk.first_order() == (old state).desk.first_order()
+
   ui.row(height: :fill, () => {
     rule_list(edit state)
     details_pane(state)
