@@ -21,7 +21,8 @@ each file as one message. No other subfolders are read, so name each one that yo
 | ↑ ↓, Tab | Select a rule or a message, and switch between the two lists |
 | `K` `J`, or Shift-↑ ↓ | Move the rule up or down, with those nested under it |
 | `L` `H`, or Shift-→ ← | Nest it under the rule above, or take it out |
-| `n` | Go to the next message that the last move refiled |
+| `u` | Undo the last move or fix. Press it again to go further back, as far as the order that was loaded |
+| `n` | Go to the next message that the last move or undo refiled |
 | `p` | Pin the selected message to its present folder, or unpin it |
 | `w` | Choose the folder where it belongs, and pin it there |
 | `m` | Go to the next misfiled message |
@@ -54,7 +55,8 @@ actions can be left out. Indent a rule to nest it under the test of the one abov
 ## Pins
 A pin names a folder, and covers every sample with the same sender and subject, whatever their case
 and kinds of space. A sample shows `●` if it's in its pin's folder. Otherwise it's *misfiled*, and
-shows `✗`. Any move that changes a pinned message's folder needs a `y`, and no move changes a pin.
+shows `✗`. Any move or undo that changes a pinned message's folder needs a `y`, and neither changes
+a pin. So undoing a fix asks first, if a message that it refiled is still pinned.
 
 A *fix* takes one rule up or down any number of places, so that the message is in its pin's folder
 and no other becomes misfiled. `f` offers the one that refiles the fewest samples, and lists them.
@@ -70,6 +72,7 @@ Pins are saved at the end of the rules file, each as its sender, subject and fol
 - A whole message that's quoted in a body counts as a sample if an mbox leaves its `From ` line
   unescaped, as those that rely on Content-Length do.
 - Only `q` saves. If the terminal is closed first, the changes are lost.
+- There's no redo, and `u` doesn't undo pinning, unpinning or an earlier run's moves.
 
 ## What's proved
 These hold for any rules and samples, once they've been read. None of them rules out a panic.
@@ -78,8 +81,8 @@ These hold for any rules and samples, once they've been read. None of them rules
   that were added before its turn.
 - The folder is that of the first matching rule that files, unless an earlier rule stopped the
   message.
-- No key but `y` changes a pinned message's folder. A `K`, `J`, `L` or `H` that refiles no pinned
-  message isn't held back. That the question is shown first is only tested.
+- No key but `y` changes a pinned message's folder. A `K`, `J`, `L`, `H` or `u` that refiles no
+  pinned message isn't held back. That the question is shown first is only tested.
 - No key changes a pin but `p`, or Enter once `w` has opened its list. Pinning or unpinning a
   message leaves every other pin as it was. Which message and folder are chosen is only tested.
 - The routes, counts, thefts and late labels that are kept for the screen are those of the current
@@ -89,6 +92,10 @@ These hold for any rules and samples, once they've been read. None of them rules
   order. It's refused only if there's no neighbor to pass or go under, or no shared test to leave.
   No rule gains or loses a shared test, except the one test that the moved rules enter or leave.
   Which key makes which move is only tested.
+- Each move or fix that's made is one thing to undo, and nothing else is. An undo gives back exactly
+  the order from before the last of them, nesting included, and is refused only if none is left.
+  Whatever keys were pressed, the order with none left is the one that was loaded. That `u` makes
+  the undo, which rule it selects and what it says are only tested.
 - A rule's count of firings is right, and it counts as unused exactly when it fires on no sample.
   The rules recorded as its thieves are exactly those that stole a sample from it, each with exactly
   the samples that it took. The sets of samples that a rule steals and loses are right too. Which
@@ -115,7 +122,7 @@ Reading rules and mail, ignoring case and kinds of space, the keys other than as
 screen shows, and the text that's saved.
 
 - Routes, thefts, late labels, the report, both lists and the confirmation are compared with a slow
-  model, on generated rules, moves and pins.
+  model, on generated rules, moves, undos and pins.
 - Which fix is the best, and why there's none, are compared with that model trying every move.
 - Pins with generated senders, subjects and folders are saved and read again.
 - Files with generated wordings, comments, indentation and line endings are read, reordered, written
