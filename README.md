@@ -76,50 +76,61 @@ Pins are saved at the end of the rules file, each as its sender, subject and fol
 
 ## What's proved
 These hold for any rules and samples, once they've been read. None of them rules out a panic.
+What the screen shows is only tested. So is which key does what, and to which rule or message,
+except where a key is named below.
 
+Routes and reports:
 - A rule matches exactly when its own tests and those it's nested under pass, seeing only the labels
   that were added before its turn.
 - The folder is that of the first matching rule that files, unless an earlier rule stopped the
   message.
-- No key but `y` changes a pinned message's folder. A `K`, `J`, `L`, `H` or `u` that refiles no
-  pinned message isn't held back. That the question is shown first is only tested.
+- A rule's count of firings is right, and it's unused exactly when it fires on no sample.
+- The rules that are blamed for stealing from a rule are exactly those that did, each with exactly
+  the samples that it took.
+- A label is found to come too late for a rule exactly when it's first added after the rule, or one
+  that it's nested under, has tested it, and only late labels keep the rule from matching. Stops are
+  ignored here. The count of such samples is right.
+- All of these are worked out for the current order, and are never left over from an earlier one.
+
+Moves and undo:
+- No key loses, repeats or changes a rule.
+- A move up, down, in or out takes a rule exactly one step, with the rules nested under it. The
+  others keep their order and their nesting.
+- A move is refused only if the rule has nowhere to go.
+- An undo gives back exactly the order from before the last move or fix, nesting included. Nothing
+  else counts as something to undo.
+- Every move and fix can be undone, back to the order that was loaded.
+
+Pins:
+- No key but `y` changes a pinned message's folder. That you're shown the question first is only
+  tested.
+- A one-step move or an undo waits for `y` only if it would change a pinned message's folder.
 - No key changes a pin but `p`, or Enter once `w` has opened its list. Pinning or unpinning a
-  message leaves every other pin as it was. Which message and folder are chosen is only tested.
-- The routes, counts, thefts and late labels that are kept for the screen are those of the current
-  order. Drawing them is only tested.
-- No key loses, repeats or changes a rule in the order that's held in memory.
-- A move takes a rule exactly one step, with the rules nested under it, and the others keep their
-  order. It's refused only if there's no neighbor to pass or go under, or no shared test to leave.
-  No rule gains or loses a shared test, except the one test that the moved rules enter or leave.
-  Which key makes which move is only tested.
-- Each move or fix that's made is one thing to undo, and nothing else is. An undo gives back exactly
-  the order from before the last of them, nesting included, and is refused only if none is left.
-  Whatever keys were pressed, the order with none left is the one that was loaded. That `u` makes
-  the undo, which rule it selects and what it says are only tested.
-- A rule's count of firings is right, and it counts as unused exactly when it fires on no sample.
-  The rules recorded as its thieves are exactly those that stole a sample from it, each with exactly
-  the samples that it took. The sets of samples that a rule steals and loses are right too. Which
-  column shows each is only tested.
-- A label is found to come too late exactly when it's first added after a test of it, in the rule or
-  at any level above, and the message would otherwise pass all those tests, stops aside. The count
-  of such samples is right.
-- The program writes a file only after the user has quit, and only if a check just before finds it
-  as it was read. Every quit reaches the save, which writes a change of order or of pins or else
-  fails, and writes nothing if neither has changed. That it's given the order and the pins on the
-  screen, that the saved text holds them and that a failure is reported are only tested.
+  message leaves every other pin as it was.
+
+Saving:
+- The program writes a file only after you quit, and only if a check just before finds it as it was
+  read.
+- Quitting writes the file if the order or the pins have changed, or else fails. It writes nothing
+  if neither has.
+- That the saved text holds the order and the pins that you see, and that a failure is reported, are
+  only tested.
 
 ## What's checked as it runs
 The limits in package.stet let it change only the rules file, so it can't change the mail.
 
-The fix that the search gives files the message in its pin's folder and misfiles no other, and it
-gives none only if no run of `K` or of `J` on one rule is a fix. For speed it works on many samples
-at once, in code that's only tested. So on every call it checks its fix against all the routes, and
-each move that it rules out against the route of one sample. It's proved that those checks are
-enough. If one failed, the screen would report a panic, and nothing would change.
+The search for a fix uses fast code that's only tested, so it checks its answer on every call. If a
+check failed, the screen would report a panic, and nothing would change. It's proved that when the
+checks pass:
+- A fix that's found files the message in its pin's folder, and misfiles no other.
+- No fix is found only if there's none, however far any one rule is moved up or down.
+
+That `f` offers the fix that was found, and that a fix moves just the rule that it names and keeps
+the nesting, are only tested.
 
 ## What's only tested
-Reading rules and mail, ignoring case and kinds of space, the keys other than as above, all that the
-screen shows, and the text that's saved.
+Besides what's named above, reading rules and mail is only tested, and so is ignoring case and kinds
+of space.
 
 - Routes, thefts, late labels, the report, both lists and the confirmation are compared with a slow
   model, on generated rules, moves, undos and pins.
