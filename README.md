@@ -123,7 +123,7 @@ The search for a fix uses fast code that's only tested, so it checks its answer 
 check failed, the screen would report a panic, and nothing would change. It's proved that when the
 checks pass:
 - A fix that's found files the message in its pin's folder, and misfiles no other.
-- No fix is found only if there's none, however far any one rule is moved up or down.
+- A fix is found whenever there is one, however far up or down its rule has to go.
 
 That `f` offers the fix that was found, and that a fix moves just the rule that it names and keeps
 the nesting, are only tested.
