@@ -65,3 +65,66 @@ I saw each of these. README.md or NOTES.md allows the first five, but they could
 - `sender is a@x.example` misses the malformed `From: I <3 Shoes <a@x.example>`.
 - Saving a rules file that has a second hard link leaves the old order under the other name. A
   symbolic link is followed, and the file's mode is kept.
+
+## 2027-01-07, a second look
+I looked where the review above didn't, and found one more bug. I didn't try its four again.
+
+### What I tried
+All of it was on the built program, in a terminal. I ran as root, so denied permissions are untried.
+- Mail that changes while it's loading. An mbox that's added to loads, and one that's rewritten is
+  an error. So is a file in `cur` that's renamed just before its turn.
+- 300 random sets of nested rules. The counts, routes, folders and report on the screen all agreed
+  with a model that I wrote, including 559 thefts and 134 late labels.
+- The mouse, a paste during a question, Ctrl-Z with `fg`, `bg` and `kill`, SIGINT, SIGQUIT and
+  SIGHUP. About 70 runs of random keys, clicks and resizes down to 1 by 1, on wide, invisible and
+  control characters, gave no panic.
+- 44 encoded or raw subjects, 35 senders, odd mbox separators, and hostile headers of up to 1.5 MB.
+- Saving to odd names and paths, and with no room to write. The file's owner and attributes are kept.
+- 200,000 messages, 19,900 pins, 200 levels of nesting, and 300 rules that share a label or all
+  match. No key took more than 3.2 s.
+
+### Bugs
+**1. A message that's moved from a Maildir's `new` to its `cur` during loading is silently lost.**
+- Input: a large Maildir that's in use. The `mv` is what a mail program does on seeing new mail.
+
+      echo 'Bills: if subject contains invoice then file Bills' > tmp/bills.txt
+      mkdir -p tmp/md/cur tmp/md/new
+      for n in $(seq 50000); do echo "Subject: Hello $n" > tmp/md/cur/$n:2,S; done
+      echo 'Subject: Invoice' > tmp/md/new/bill
+      (sleep 0.2; mv tmp/md/new/bill tmp/md/cur/bill:2,) & tmp/main tmp/bills.txt tmp/md
+
+- Right: 50,001 samples with Bills firing on one, or else an error. The invoice was in `new` or
+  `cur` at every moment, and rule 7 in NOTES.md makes each such message exactly one sample.
+- Seen: "Messages (50000)", and Bills is unused, with "No sample passes its tests" and no warning.
+  That was so in five runs of five. The move has to fall within the load, which took 0.6 s here, and
+  the next run has all 50,001.
+
+### For the owner to decide
+I saw each of these. README.md and NOTES.md allow them or don't say, but they could hurt a user.
+
+A rule is called unused though it's needed, or though it looks right:
+- `Work: if sender contains @office.example then file Work` is unused if an earlier rule files its
+  mail, even while a rule that's nested under it fires, and so depends on its test.
+- A late label is explained only one step deep. Put `Vip: if label is boss then label vip` first,
+  `Urgent: if label is vip then file Urgent` next, and the rule that adds `boss` last. Vip is told
+  why it's unused, but Urgent gets "No sample passes its tests", though one move would mend both.
+- `"your invoice"` misses a subject with two spaces, a soft hyphen or a zero-width space in it.
+  `January's` misses "January’s", and `indirim` misses the Turkish "İndirim".
+- `sender is "Dana <d@x.example>"`, as the details show a sender, loads and misses Dana's mail. So
+  does an address that was pasted with an invisible U+200E before it.
+- A subject in raw Windows-1251 is garbled, even if Content-Type names that charset. So is one in
+  raw ISO-2022-JP, or in UTF-8 that's cut in its last letter.
+
+Samples are lost or refused:
+- An mbox with no blank line between its messages is silently read as one, if its separators are a
+  bare `From `, have no sender, or are dated like `Mon, 04 Jan 2027 09:00:00 +0000`.
+- Joining two mboxes that each begin with a byte order mark silently loses the second's first message.
+- One draft with a To but no From or Subject makes a whole Maildir an error.
+
+Others:
+- `f` says "No single move files it in Bills" where one `H` on Bills does. A fix only goes up or down.
+- A pin on mail from `Mum <mum@home.example>` doesn't cover `"Mum" <mum@home.example>`.
+- At 80 columns, `Archive/Finance/2026/Receipts` is cut before its last part, and its `←` with it.
+  The details give the new folder, but not the old one.
+- Any save, even of just a pin, unindents `# Rest: file Work` if it's the last line under a shared
+  test. If the `#` is later taken off, that rule applies to everyone's mail.
