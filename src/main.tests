@@ -593,3 +593,39 @@ test "the next run starts with nothing to undo" {
   expect shown.press("u").contains("Nothing to undo.")
   expect order_of(shown) == "Spam,Bulk mail,Newsletters,{work},Travel,Invoices"
 }
+
+const office = "Work: if sender contains @office.example\n"
+const boss = "Boss: if sender is dana@office.example then label boss\n"
+const switched_off = "# Rest: file Work\n"
+const invoice_rule = "Invoices: if subject contains invoice then file Invoices\n"
+const office_rules = "{office}  {boss}  {switched_off}"
+
+// The file after a run with these keys on the example's mail.
+fn saved_after(rules: Str, keys: Str) -> Text {
+  save_example("")
+  io.save("rules", rules)
+  Stdin.after(1s, keys + "q")
+  expect main() == 0
+  io.read_text("rules")
+}
+
+test "saving a pin leaves a rule that's switched off under its shared test" {
+  (rules, folder) = each((office_rules + invoice_rule, "Invoices"), (Text(office_rules), "Inbox"))
+  line = `"Cloudbox <no-reply@cloudbox.example>" "Your invoice for December"`
+  expect saved_after(rules, "p") == "{rules}[pins]\n{line} \"{folder}\"\n"
+}
+
+test "a rule that's switched off moves with its shared test, in one run and the next" {
+  moved = saved_after(office_rules + invoice_rule, selecting(2) + "K")
+  expect moved == invoice_rule + office_rules
+  expect saved_after(moved, selecting(1) + "K") == office_rules + invoice_rule
+}
+
+test "a rule that's switched off stays under its shared test, whatever goes in or out" {
+  rules = office_rules + invoice_rule
+  expect saved_after(rules, selecting(2) + "K{down}L")
+    == "{invoice_rule}  {office}    {boss}    {switched_off}"
+  expect saved_after(rules, selecting(1) + "H") == "{office}  {switched_off}{boss}{invoice_rule}"
+  expect saved_after(rules, selecting(2) + "L")
+    == "{office}  {boss}  {invoice_rule}  {switched_off}"
+}
