@@ -282,3 +282,72 @@ test "pins are read back as they were saved, in order, and cover the same sample
   expect without_comments(rules_again) == without_comments(rules)
   expect rules_file.write(rules_again, pins_again, layout_again) == saved
 }
+
+type Width = Int where 0 <= it <= 7
+type Row = rule(u8) | comment(Width) | blank
+type Rows = List<Row> where it.size <= 12
+
+// Each rule and comment has its own number, and each level of rules is two spaces further in.
+fn page_of(rows: Rows) -> Text {
+  var text = "First: stop\n", depth = 0
+  for number, row in rows {
+    if row is :rule(choice) { depth = Int(choice) % (depth + 2) }
+    text.add(match row {
+      :rule(_) => "{"  ".repeat(depth)}R{number}: stop\n"
+      :comment(width) => "{" ".repeat(width)}# {number}\n"
+      :blank => "\n"
+    })
+  }
+
+  text
+}
+
+fn width_of(line: Str) -> Int { line.size - line.trim_start().size }
+
+// Where a reader of the file would say that a comment is.
+type Spot = under(rule: Text, is_last: Bool, inset: Int) | above(Text) | at_end
+
+fn spots_in(text: Str) -> List<(Text, Spot)> {
+  var spots = List<(Text, Spot)>()
+  lines = text.lines()
+  for at, line in lines {
+    if not line.contains("#") { continue }
+    next = lines[at..].first_where(other => other.contains(":"))
+    owner =
+      lines[..at].last_where(other => other.contains(":") and width_of(other) < width_of(line))
+    next_width = next.map(other => width_of(other)) else 0
+    spot: Spot = if owner is some(rule) and width_of(line) > next_width {
+      :under(rule.trim(), next_width <= width_of(rule), width_of(line) - width_of(rule))
+    } else if next is some(rule) {
+      :above(rule.trim())
+    } else {
+      :at_end
+    }
+
+    spots.push((line.trim(), spot))
+  }
+
+  spots.sorted_by(found => found.0)
+}
+
+test "every comment is saved once, and stays under or above its rule from run to run" (
+  rows: Rows,
+  runs: [Moves; 2],
+) {
+  var text = page_of(rows)
+  for moves in runs {
+    (rules, pins, layout) = rules_file.parse(text)
+    saved = rules_file.write(reordered(rules, moves), pins, layout)
+    spots = spots_in(saved)
+    expect spots.map(found => found.0) == spots_in(text).map(found => found.0)
+    for (comment, was) in spots_in(text) {
+      // The last run's moves may have taken it to the top of the file, to become a heading.
+      if layout.heading.has(comment) { continue }
+      expect spots.has(
+        (comment, if was is :under(rule, _, _) { :under(rule, true, 2) } else { was })
+      )
+    }
+
+    text = saved
+  }
+}
