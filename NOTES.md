@@ -1,9 +1,7 @@
 # Notes
 
 ## Open questions about the spec
-- **Should `u` ask before it changes a pinned message's folder?** The ticket for undo doesn't say.
-  It asks, as rule 3 and SPEC.md require of any move, even if the message would go back to its pin's
-  folder. After `n`, that move is still the next to be undone.
+None.
 
 ## Rules that must always hold
 1. A rule sees only the labels that were added before its turn.
@@ -23,6 +21,8 @@
 11. Saving and loading never lose or alter a pin.
 12. Undoing a move gives back exactly the order from before it, nesting included.
 13. An undo never adds, removes or changes a pin.
+14. A comment that's last under a rule is still under that rule after any moves and saving, and no
+    comment is lost or repeated.
 
 ## Other rules
 - Names of rules have to differ, whatever their case, and can't hold a colon.
@@ -66,6 +66,8 @@
   that had it.
 - `u` undoes this run's moves, newest first, even those that cancel out, as `J` and then `K` do. A
   fix is one move. An undo isn't one, and nor is a move that was declined or had nowhere to go.
+- An undo asks before it changes a pinned message's folder, even back to its pin's. After `n`, that
+  move is still the next to be undone.
 - The `←` marks and `n` show what the last move or undo refiled. A `u` that's declined, or has
   nothing to undo, leaves them as they were.
 - The report begins with the misfiled samples, and ends with the pins that cover no sample. Either
@@ -79,6 +81,10 @@
 - Saving keeps each rule's wording, and the comments and blank lines above it move with it. Comments
   at the top that a blank line sets apart stay there. Indentation and line endings are made uniform.
   A file gains a byte order mark only if the name that ends up at its top begins with one.
+- A comment that's deeper than the next rule, or is indented and has no rule after it, belongs to
+  the nearest rule above that's indented less, if there is one. It's saved last under that rule, one
+  level in, with any blank lines just above it. As for rules, a line is deeper than another only if
+  its indentation begins with the other's, so a tab isn't deeper than spaces.
 - Only `q` saves, and not if the order and the pins end up the same, or something else changed the
   file meanwhile. If a change isn't saved, whether after a failure, Ctrl-C or a signal, the rules
   and the pins are printed instead. A control character that isn't a space is printed as `�`, so

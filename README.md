@@ -49,6 +49,9 @@ actions can be left out. Indent a rule to nest it under the test of the one abov
   and later ones still run until one stops it. A message that nothing files stays in Inbox.
 - Only straight double quotes make quoted text. A word that opens with a single or a curly quote is
   refused, so to look for one, put it inside them, as in `"'sale'"`.
+- A comment moves with the rule below it. But one that's indented deeper than that rule, or is
+  indented at the end, stays last under the nearest rule above that's indented less. So a nested
+  rule that you switch off with `#` stays under its shared test.
 - A rule *steals* a message if it files it before a later rule that would have, or stops it before
   a later rule that would have matched. "Would have" means if no rule had stopped the message.
 
@@ -137,7 +140,8 @@ of space.
 - Which fix is the best, and why there's none, are compared with that model trying every move.
 - Pins with generated senders, subjects and folders are saved and read again.
 - Files with generated wordings, comments, indentation and line endings are read, reordered, written
-  and read again. Saving is also tried under crashes and disk faults.
+  and read again, and each comment has to stay under or above its rule. Saving is also tried under
+  crashes and disk faults.
 - Rules with single and curly quotes in generated places are read or refused.
 - Mailboxes with generated separators, bodies, and wrapped or untidy headers are read.
 - Maildirs and other folders with generated layouts are read.

@@ -23,6 +23,8 @@ pub data Rule {
   stops: Bool = false,
   // The comments and blank lines above the rule in its file, which move with it.
   comments: List<Text> = [],
+  // Those that come last under it, below any rules that are nested there. They move with it too.
+  closing_comments: List<Text> = [],
 }
 
 pub data BadRule { reason: Text }

@@ -3,7 +3,7 @@
 import unicode
 import ./outline { Outline }
 import ./pins { Pins }
-import ./rule
+import ./rule { Rule }
 
 const byte_order_mark = "\u{feff}"
 const pins_heading = "[pins]"
@@ -15,14 +15,17 @@ pub data Layout {
   indent: Text = "  ",
   // The comments at the top that a blank line sets apart from the first rule.
   heading: List<Text> = [],
-  // The comments after the last rule.
+  // The comments after the last rule that aren't under any.
   ending: List<Text> = [],
 }
 
 pub data BadLine { number: Int, reason: Text }
 
+// A rule that has been read, and may still gain comments from the lines below it.
+type RuleLine { rule: Rule, indent: Text, depth: Size }
+
 pub fn parse(text: Str) -> (Outline, Pins, Layout) {
-  var rules = Outline.new(), names = Set<Text>(), comments = List<Text>(), indents = List<Text>()
+  var above = List<RuleLine>(), names = Set<Text>(), comments = List<Text>(), indents = List<Text>()
   var layout = Layout {
     has_byte_order_mark: text.starts_with(byte_order_mark),
     line_ending: if text.contains("\r\n") { "\r\n" } else { "\n" },
@@ -48,12 +51,14 @@ pub fn parse(text: Str) -> (Outline, Pins, Layout) {
       fail BadLine { number, reason: "another rule is already named {parsed.name}" }
     }
 
-    if rules.entries.is_empty() { layout.heading = take_heading(edit comments) }
-    parsed.comments = unindented(replace(edit comments, []))
-    rules.add(parsed, depth)
+    if above.is_empty() { layout.heading = take_heading(edit comments) }
+    parsed.comments = share_out(replace(edit comments, []), edit above, next_indent: indent)
+    above.push(RuleLine { rule: parsed, indent, depth })
   }
 
-  layout.ending = unindented(comments)
+  layout.ending = share_out(comments, edit above, next_indent: "")
+  var rules = Outline.new()
+  for line in take above { rules.add(line.rule, line.depth) }
   (rules, parse_pins(lines, rules_end + 1), layout)
 }
 
@@ -79,10 +84,14 @@ fn enter_level(edit indents: List<Text>, indent: Str) -> Size? {
     return depth
   }
 
-  is_deeper = if indents.last() is some(above) { indent.starts_with(above) } else { indent == "" }
-  if not is_deeper { return none }
+  fits = if indents.last() is some(above) { is_deeper(indent, above) } else { indent == "" }
+  if not fits { return none }
   indents.push(indent)
   indents.size - 1
+}
+
+fn is_deeper(indent: Str, other: Str) -> Bool {
+  indent.size > other.size and indent.starts_with(other)
 }
 
 // Removes and returns the lines up to the last blank one.
@@ -92,19 +101,45 @@ fn take_heading(edit comments: List<Text>) -> List<Text> {
   replace(edit comments, about_first_rule)
 }
 
-fn unindented(lines: [Text]) -> List<Text> { lines.map(line => split_indent(line).1) }
+// Gives each comment that's deeper than the next rule to the nearest rule above that's indented
+// less, and returns the others, unindented. A blank line stays with what's below it.
+fn share_out(lines: [Text], edit above: List<RuleLine>, next_indent: Str) -> List<Text> {
+  var others = List<Text>(), held = List<Text>()
+  for line in lines {
+    (indent, content) = split_indent(line)
+    held.push(content)
+    if content.is_empty() { continue }
+    if is_deeper(indent, next_indent)
+        and above.find_last_where(owner => is_deeper(indent, owner.indent)) is some(at) {
+      above[at].rule.closing_comments.extend(held)
+    } else {
+      others.extend(held)
+    }
+
+    held.clear()
+  }
+
+  others + held
+}
+
+fn indented(comments: [Text], indent: Str) -> List<Text> {
+  comments.map(comment => if comment.is_empty() { "" } else { indent + comment })
+}
 
 pub fn write(rules: Outline, pins: Pins, layout: Layout) -> Text {
   var lines = copy layout.heading
-  for entry in rules.entries {
-    indent = layout.indent.repeat(entry.depth)
-    for comment in entry.rule.comments {
-      lines.push(if comment.is_empty() { "" } else { indent + comment })
-    }
 
+  // The closing comments of the last rule and of those that it's nested under, outermost first.
+  var closings = List<List<Text>>()
+  for entry in rules.entries {
+    for closing in reverse closings.split_off(entry.depth) { lines.extend(closing) }
+    indent = layout.indent.repeat(entry.depth)
+    lines.append(indented(entry.rule.comments, indent))
     lines.push("{indent}{entry.rule.name}: {entry.rule.wording}")
+    closings.push(indented(entry.rule.closing_comments, indent + layout.indent))
   }
 
+  for closing in reverse closings { lines.extend(closing) }
   lines.extend(layout.ending)
   if not pins.by_key.is_empty() { lines.push(pins_heading) }
   for _, pin in pins.by_key { lines.push(pin.line()) }

@@ -33,6 +33,17 @@ test "a comment belongs to the rule below it, unless it heads the file" {
   expect rules.entries[1].rule.comments == ["# About bills"]
 }
 
+test "a comment that's deeper than the next rule goes last under the nearest that's less deep" {
+  expect rewritten("A: stop\n  B: stop\n # a\n# c\n   # b\nC: stop\n")
+    == "A: stop\n  B: stop\n    # b\n  # a\n# c\nC: stop\n"
+  expect rewritten("A: stop\n    # a\n  B: stop\n") == "A: stop\n  B: stop\n  # a\n"
+}
+
+test "a blank line stays above the comment that closes a rule" {
+  text = "A: stop\n\tB: stop\n\n\t# a\n\nC: stop\n\t# c\n\n# End\n"
+  expect rewritten(text) == text
+}
+
 test "a file is written back as it was" {
   text = each("", byte_order_mark) + commented.replace("\n", each("\n", "\r\n"))
   expect rewritten(text) == text

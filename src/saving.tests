@@ -96,7 +96,7 @@ fn Remark.written(self) -> Text {
   Text(gap?.text else "") + @content()
 }
 
-// The rule that a draft stands for, worked out without the parser.
+// The rule that a draft stands for, without its comments, worked out without the parser.
 fn Draft.rule(self, number: Int) -> Rule {
   gap = @gap.text
   var tests = List<Test>(), clauses = List<Text>()
@@ -132,12 +132,35 @@ fn Draft.rule(self, number: Int) -> Rule {
     labels: @labels.map(label => match_key(label.meaning())),
     folder: @folder.map(folder => folder.meaning()),
     stops,
-    comments: @remarks.map(remark => remark.content()),
   }
 }
 
 // A file as a person typed it, and what has to be kept of it.
-type Typed { text: Text, rules: Outline, heading: List<Text>, indent: Text }
+type Typed { text: Text, rules: Outline, heading: List<Text>, ending: List<Text>, indent: Text }
+
+// A rule, with its depth and its indentation.
+type Placed = (Rule, Size, Text)
+
+// The rule above that the first comment of `remarks` is last under, if there is one.
+fn owner_of(remarks: [Remark], above: [Placed], next_indent: Str) -> Size? {
+  :comment(some(gap), _) =
+    try remarks.first_where(remark => remark is :comment(_, _)) else return none
+  if gap.text == next_indent or not gap.text.starts_with(next_indent) { return none }
+  above.find_last_where(((_, _, indent)) => gap.text != indent and gap.text.starts_with(indent))
+}
+
+// Returns the remarks that aren't under any of the rules above.
+fn unowned(remarks: [Remark], edit above: List<Placed>, next_indent: Str) -> List<Text> {
+  var rest = List<Text>()
+  for at, remark in remarks {
+    match owner_of(remarks[at..], above, next_indent) {
+      some(owner) => above[owner].0.closing_comments.push(remark.content())
+      none => rest.push(remark.content())
+    }
+  }
+
+  rest
+}
 
 fn Sheet.typed(self) -> Typed {
   var heading = @heading.map(remark => remark.written())
@@ -148,12 +171,13 @@ fn Sheet.typed(self) -> Typed {
   drafts[0].remarks = @first.remarks.filter(remark => remark is :comment(_, _))
   drafts.extend(@others)
 
-  var lines = copy heading, rules = Outline.new(), indents: List<Text> = [""], step: Text = "  "
+  var lines = copy heading, placed = List<Placed>(), indents: List<Text> = [""], step: Text = "  "
   for number, draft in drafts {
     depth = Int(draft.depth) % indents.size
     indents.truncate(depth + 1)
     if depth == 1 { step = indents[1] }
     var rule = draft.rule(number)
+    rule.comments = unowned(draft.remarks, edit placed, indents[depth])
 
     // At the very start of a file, a byte order mark isn't part of a name.
     if number == 0 { rule.name = "First {rule.name}" }
@@ -161,8 +185,12 @@ fn Sheet.typed(self) -> Typed {
     for remark in draft.remarks { lines.push(remark.written()) }
     lines.push("{indents[depth]}{rule.name}{margin}:{margin}{rule.wording}{margin}")
     indents.push(indents[depth] + draft.step.text)
-    rules.add(rule, depth)
+    placed.push((rule, depth, indents[depth]))
   }
+
+  ending = unowned(@ending, edit placed, "")
+  var rules = Outline.new()
+  for (rule, depth, _) in placed { rules.add(rule, depth) }
 
   for remark in @ending { lines.push(remark.written()) }
   var text = @joined(lines)
@@ -170,7 +198,7 @@ fn Sheet.typed(self) -> Typed {
     text = text.trim_suffix(@line_ending())
   }
 
-  Typed { text, rules, heading, indent: step }
+  Typed { text, rules, heading, ending, indent: step }
 }
 
 fn Sheet.line_ending(self) -> Str {
@@ -191,7 +219,8 @@ fn reordered(take rules: Outline, moves: Moves) -> Outline {
   rules
 }
 
-// Leaves out the comments, since those that reach the top of a file may join its heading.
+// Leaves out the comments above each rule, since those that reach the top of a file may join its
+// heading.
 fn without_comments(rules: Outline) -> List<(Size, Rule)> {
   rules.entries.map(entry => (entry.depth, Rule { ..entry.rule.value, comments: [] }))
 }
@@ -209,16 +238,25 @@ test "a saved order has each rule once, in its own words and under its own comme
   (rules, pins, layout) = rules_file.parse(typed.text)
   wanted = reordered(typed.rules, moves)
   var lines = copy typed.heading
-  for entry in wanted.entries {
+  for at, entry in wanted.entries {
     indent = typed.indent.repeat(entry.depth)
     for comment in entry.rule.comments {
       lines.push(if comment == "" { "" } else { indent + comment })
     }
 
     lines.push("{indent}{entry.rule.name}: {entry.rule.wording}")
+
+    // Each rule that has no more under it is closed, from the inside out.
+    for depth in reverse (wanted.entries.get(at + 1)?.depth else 0)..entry.depth + 1 {
+      closed = wanted.entries[..at + 1].last_where(open => open.depth == depth)
+        else panic("no level is skipped")
+      for comment in closed.rule.closing_comments {
+        lines.push(if comment == "" { "" } else { typed.indent.repeat(depth + 1) + comment })
+      }
+    }
   }
 
-  for remark in sheet.ending { lines.push(remark.content()) }
+  lines.extend(typed.ending)
 
   // One CR LF anywhere sets the line ending, and a name's own mark needs the file's before it.
   expected = Sheet {
