@@ -629,3 +629,19 @@ test "a rule that's switched off stays under its shared test, whatever goes in o
   expect saved_after(rules, selecting(2) + "L")
     == "{office}  {boss}  {invoice_rule}  {switched_off}"
 }
+
+test "a verdict or a pin's notice goes when another message is selected" {
+  var shown = example_screen()
+  verdict = "No single move files it in Travel"
+  expect shown.press(pinning(0, 1) + "\t" + pinning(6, 4) + "f").contains(verdict)
+  expect not shown.press("m").contains(verdict) and shown.state.selected_message == 0
+
+  pinned = "Pinned. You'll be asked before it leaves Junk."
+  expect shown.press(selecting(5) + "p").contains(pinned)
+  expect not shown.press(down).contains(pinned)
+}
+
+test "the line about a move stays while its messages are visited" {
+  var shown = example_screen()
+  expect shown.press(selecting(7) + "KKnn").contains("Moved Invoices. 2 messages changed folder.")
+}
