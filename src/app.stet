@@ -8,17 +8,29 @@ pub type Pane = rules | messages
 // What's open on top of the panes.
 pub type Popup = details | report | help
 
-pub data App {
-  desk: Sorter,
-  pane: Pane = :rules,
-  selected_rule: Size = 0,
-  selected_message: Size = 0,
-  popup: Popup? = none,
+// What came of the last command. `about` is the message that it speaks of, if it's about just one.
+pub data Notice { text: Text = "", about: Size? = none }
+
+pub type App {
+  pub desk: Sorter,
+  pub pane: Pane = :rules,
+  pub selected_rule: Size = 0,
+  pub readonly selected_message: Size = 0,
+  pub popup: Popup? = none,
   // The selected row in the list of folders to pin to, while that's open.
-  selected_folder: Size? = none,
-  // What came of the last command.
-  notice: Text = "",
+  pub selected_folder: Size? = none,
+  pub readonly notice: Notice = Notice {},
 }
+  // A line about one message is never shown while another is selected.
+  claim if @notice.about is some(index) { index == @selected_message }
+
+pub fn App.new(take desk: Sorter) -> App { App { desk } }
+
+pub fn App.select_message(edit self, index: Size) { @selected_message = index }
+
+fn App.say(edit self, text: Str) { @notice = Notice { text } }
+
+fn App.say_of_message(edit self, text: Str) { @notice = Notice { text, about: @selected_message } }
 
 table dead_end(direction: Direction) -> Str {
   :up      => "It's already first at its level."
@@ -44,14 +56,14 @@ pub fn App.confirm_move(edit self) {
 
 pub fn App.cancel_move(edit self) {
   @desk.cancel()
-  @notice = "The order is unchanged."
+  @say("The order is unchanged.")
 }
 
 // Keeps the selection on the rule that moved, and says what the move or undo did.
 fn App.follow(edit self, outcome: Outcome, refusal: Str) {
   match outcome {
-    :nowhere_to_go => @notice = refusal
-    :needs_confirmation => @notice.clear()
+    :nowhere_to_go => @say(refusal)
+    :needs_confirmation => @say("")
     :moved(at) => @announce("Moved", at)
     :undone(at) => @announce("Undid the move of", at)
   }
@@ -62,7 +74,7 @@ fn App.announce(edit self, deed: Str, at: Size) {
   name = @desk.current.outline.entries[at].rule.name
   count = @refiled().size
   effect = if count == 0 { "No message" } else { count.with_noun("message", "messages") }
-  @notice = "{deed} {name}. {effect} changed folder."
+  @say("{deed} {name}. {effect} changed folder.")
 }
 
 fn App.refiled(self) -> List<Size> { sorter.refiled(@desk.previous.value, @desk.current.value) }
@@ -78,33 +90,28 @@ pub fn App.select_next_misfiled(edit self) {
 // Selects the next of these messages, going around at the end.
 fn App.select_next(edit self, indexes: [Size], refusal: Str) {
   match indexes.first_where(index => index > @selected_message) else indexes.first() {
-    some(index) => @selected_message = index
-    none => @notice = refusal
+    some(index) => @select_message(index)
+    none => @say(refusal)
   }
 }
 
 pub fn App.toggle_pin(edit self) {
   @desk.toggle_pin(@selected_message)
-  @notice = if @desk.is_pinned(@selected_message) {
-    "Pinned. You'll be asked before it leaves {@desk.current.routes[@selected_message].folder}."
-  } else {
-    "Unpinned."
-  }
+  if not @desk.is_pinned(@selected_message) { return @say_of_message("Unpinned.") }
+  folder = @desk.current.routes[@selected_message].folder
+  @say_of_message("Pinned. You'll be asked before it leaves {folder}.")
 }
 
 pub fn App.pin_to(edit self, folder: Str) {
   @desk.pin(@selected_message, folder)
   @selected_folder = none
-  @notice = if @desk.is_misfiled(@selected_message) {
-    "Pinned to {folder}, so it's misfiled."
-  } else {
-    "Pinned to {folder}."
-  }
+  effect = if @desk.is_misfiled(@selected_message) { ", so it's misfiled" } else { "" }
+  @say_of_message("Pinned to {folder}{effect}.")
 }
 
 pub fn App.offer_fix(edit self) {
-  @notice.clear()
-  @desk.offer_fix(@selected_message) catch reason { @notice = @excuse(reason) }
+  @say("")
+  @desk.offer_fix(@selected_message) catch reason { @say_of_message(@excuse(reason)) }
 }
 
 fn App.excuse(self, reason: NoFix) -> Text {

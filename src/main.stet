@@ -184,7 +184,7 @@ fn run(options: Options) -> ui.Ending {
   claim if succeeds { keep_order returned _ }
 
   loaded = load_rules(options.rules.path())
-  var state = App { desk: Sorter.new(loaded.rules, load_messages(options.messages), loaded.pins) }
+  var state = App.new(Sorter.new(loaded.rules, load_messages(options.messages), loaded.pins))
   ending = run_on_screen(edit state)
   keep_order(
     options.rules.path(),

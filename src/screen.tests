@@ -12,7 +12,7 @@ pub const escape = "\x1b"
 pub data Screen { state: App, session: ui.Session, lines: List<Text> = [] }
 
 pub fn Screen.new(take desk: Sorter, size: (Int, Int) = (100, 30)) -> Screen {
-  var screen = Screen { state: App { desk }, session: ui.Session.new(size) }
+  var screen = Screen { state: App.new(desk), session: ui.Session.new(size) }
   _ = screen.press("")
   screen
 }
@@ -51,6 +51,9 @@ pub fn Screen.message_rows(self) -> List<Text> {
     .filter(cells => not cells[1].is_empty())
     .map(cells => cells.join("|"))
 }
+
+// The line that says what came of the last command.
+pub fn Screen.notice(self) -> Text { @lines[@lines.size - 2].trim() }
 
 // The text inside the dialog that has `title`, with no spaces, so that wrapping doesn't matter.
 pub fn Screen.dialog_text(self, title: Str) -> Text {

@@ -85,7 +85,7 @@ pub fn show(edit state: App) {
   message_list(edit state)
   if ui.has_focus("rules") { state.pane = :rules }
   if ui.has_focus("messages") { state.pane = :messages }
-  ui.label(state.notice, style: Style { bold: true })
+  ui.label(state.notice.text, style: Style { bold: true })
   ui.label("K/J move  L/H nest  Tab switch  p pin  r report  ? help  q save and quit", style: muted)
   handle_keys(edit state)
   if state.desk.pending is some(proposal) { confirmation(edit state, proposal) }
@@ -256,13 +256,14 @@ fn message_list(edit state: App) {
   misfiled = state.desk.misfiled().size
   trouble: Text = if misfiled == 0 { "" } else { ", {misfiled} misfiled" }
   ui.panel("Messages ({count}){trouble}", height: :fill, () => {
-    state.selected_message = ui.table_list(
+    selected = ui.table_list(
       "messages",
       message_columns,
       count,
       state.selected_message,
       (index, column) => { message_cell(state, index, column) },
     )
+    state.select_message(selected)
   })
 }
 

@@ -271,6 +271,57 @@ test "no keys break the screen at any size, or refile a pinned message without a
   }
 }
 
+table Command  | keys: Str   | is_about_message: Bool {
+  toggle_pin   | "p"         | true
+  pin_to_inbox | "w\r"       | true
+  pin_to_news  | "w\x1b[F\r" | true
+  find_fix     | "f"         | true
+  move_down    | "J"         | false
+  move_up      | "K"         | false
+  undo         | "u"         | false
+}
+
+table Jump      | keys: Str {
+  next_misfiled | "m"
+  next_refiled  | "n"
+  down          | "\x1b[B"
+  up            | "\x1b[A"
+  home          | "\x1b[H"
+  end           | "\x1b[F"
+  page_down     | "\x1b[6~"
+  click_first   | "\x1b[<0;9;17M\x1b[<0;9;17m"
+  click_last    | "\x1b[<0;9;19M\x1b[<0;9;19m"
+}
+
+test "a click selects a message" {
+  var screen = start()
+  _ = screen.press(Jump.click_last.keys)
+  expect screen.state.selected_message == 2
+}
+
+test "a line about a message goes once another is selected, and a line about a move stays" (
+  rounds: List<(Command, [Jump; 2])>,
+) {
+  var screen = start()
+  _ = screen.press("\t")
+  for (command, jumps) in rounds.first_items(6) {
+    _ = screen.press(command.keys)
+    is_asking = screen.state.desk.pending is not none
+    if is_asking { _ = screen.press("y") }
+    for jump in jumps {
+      (line, selected) = (screen.notice(), screen.state.selected_message)
+      _ = screen.press(jump.keys)
+      if screen.state.selected_message == selected {
+        expect screen.notice() == line or screen.notice().starts_with("No message")
+      } else if command.is_about_message and not is_asking and not line.starts_with("No message") {
+        expect screen.notice() == ""
+      } else {
+        expect screen.notice() == line
+      }
+    }
+  }
+}
+
 // What the confirmation says before a pinned message goes from `was` to `now`.
 fn question(subject: Str, was: Str, now: Str, columns: Int) -> Text {
   outline = rules_file.parse("A: file \"{was}\"\nB: file \"{now}\"").0
