@@ -23,6 +23,7 @@ None.
 13. An undo never adds, removes or changes a pin.
 14. A comment that's last under a rule is still under that rule after any moves and saving, and no
     comment is lost or repeated.
+15. A line about one message is never shown while another is selected.
 
 ## Other rules
 - Names of rules have to differ, whatever their case, and can't hold a colon.
@@ -70,6 +71,8 @@ None.
   move is still the next to be undone.
 - The `←` marks and `n` show what the last move or undo refiled. A `u` that's declined, or has
   nothing to undo, leaves them as they were.
+- What `p`, `w` or `f` says of a message goes when another is selected, and doesn't come back. Any
+  other line, such as one about a move or an undo, stays until a command replaces it.
 - The report begins with the misfiled samples, and ends with the pins that cover no sample. Either
   part is left out if it's empty.
 - Pins end the rules file, oldest first, below a line `[pins]`, which is left out if there are none.

@@ -110,6 +110,8 @@ Pins:
 - A one-step move or an undo waits for `y` only if it would change a pinned message's folder.
 - No key changes a pin but `p`, or Enter once `w` has opened its list. Pinning or unpinning a
   message leaves every other pin as it was.
+- A line that's marked as being about one message is never kept while another is selected. That the
+  lines from `p`, `w` and `f` are so marked, and those about moves aren't, is only tested.
 
 Saving:
 - The program writes a file only after you quit, and only if a check just before finds it as it was

@@ -26,7 +26,10 @@ pub type App {
 
 pub fn App.new(take desk: Sorter) -> App { App { desk } }
 
-pub fn App.select_message(edit self, index: Size) { @selected_message = index }
+pub fn App.select_message(edit self, index: Size) {
+  if @notice.about is some(other) and other != index { @notice = Notice {} }
+  @selected_message = index
+}
 
 fn App.say(edit self, text: Str) { @notice = Notice { text } }
 
