@@ -1,7 +1,9 @@
 // These tests run the real main on a fake terminal. Time is simulated, so waiting takes no time.
+import file_details
 import sim
 import sockets { FakeSignals }
 import system { FakeDisk, FakeEnv, FakeLog, FakeStdin, FakeStdout }
+import tasks
 import unix { FakeTerminal }
 import ./screen { Screen, down, escape, home }
 import ./sorter { Replay }
@@ -644,4 +646,70 @@ test "a verdict or a pin's notice goes when another message is selected" {
 test "the line about a move stays while its messages are visited" {
   var shown = example_screen()
   expect shown.press(selecting(7) + "KKnn").contains("Moved Invoices. 2 messages changed folder.")
+}
+
+// What a mail program does to one of the messages that stay in a Maildir, or to another.
+type Chore =
+  | rename(letter: Letter, to: Shelf)
+  | relink(letter: Letter, to: Shelf)
+  | there_and_back(letter: Letter)
+  | deliver
+  | delete
+
+type Letter = Int where 0 <= it < 3
+type Shelf = cur | new
+type Chores = List<(Delay, Chore)> where it.size <= 6
+type Delay = Int where 0 <= it <= 3
+
+fn do_chores(chores: Chores) {
+  var places: List<Text> = ["md/cur/0:2,", "md/cur/1:2,", "md/new/2"]
+  for number, (delay, chore) in chores {
+    for _ in 0..delay { _ = tasks.sleep(0s) }
+    match chore {
+      :rename(letter, shelf) | :relink(letter, shelf) => {
+        from = system.any_path(places[letter])
+        places[letter] = "md/{shelf.name}/{letter}:2,{number}"
+        to = system.any_path(places[letter])
+        if chore is :rename(_, _) {
+          io.rename(from, to, durable: false)
+        } else {
+          file_details.make_hard_link(from, to)
+          _ = tasks.sleep(1s)
+          io.remove(from, durable: false)
+        }
+      }
+      :there_and_back(letter) => {
+        io.rename(system.any_path(places[letter]), "md/cur/away", durable: false)
+        _ = tasks.sleep(0s)
+        io.rename("md/cur/away", system.any_path(places[letter]), durable: false)
+      }
+      :deliver => {
+        save_letter("md/tmp/late", "Passing")
+        io.rename("md/tmp/late", "md/new/late{number}", durable: false)
+      }
+      :delete => io.remove("md/cur/old:2,T", durable: false)
+    }
+  }
+}
+
+test "each message that stays in a Maildir is one sample, or the load says that it changed" (
+  chores: Chores,
+) {
+  for letter, path in ["md/cur/0:2,", "md/cur/1:2,", "md/new/2"] { save_letter(path, "{letter}") }
+  save_letter("md/cur/old:2,T", "Passing")
+  (loaded, _) =
+    simulate(only: [], () => tasks.all(() => lasting_subjects("md"), () => do_chores(chores)))
+  expect loaded == "0,1,2" or (chores.size > 2 and loaded == `"md" changed while it was read`)
+}
+
+// The subjects of a source's samples but for those that come or go, or else the complaint.
+fn lasting_subjects(path: Path) -> Text {
+  samples = read_source(path) catch e {
+    return match e {
+      Failure(f) => "{f.message}"
+      io.Error(f) => "{f}"
+    }
+  }
+
+  samples.map(sample => sample.subject).filter(subject => subject != "Passing").sorted().join(",")
 }
