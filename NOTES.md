@@ -24,6 +24,7 @@ None.
 14. A comment that's last under a rule is still under that rule after any moves and saving, and no
     comment is lost or repeated.
 15. A line about one message is never shown while another is selected.
+16. A message that stays in a Maildir during the load is never silently missed or counted twice.
 
 ## Other rules
 - Names of rules have to differ, whatever their case, and can't hold a colon.
@@ -98,6 +99,8 @@ None.
 - A Maildir's `cur` and then its `new`, if it has one, are each read as a folder of messages, except
   that a file there is never more than one message, whatever `From ` lines it holds. Either may be a
   link, but not one that leads out of the Maildir.
+- In a Maildir, two names of one file are one message if they agree as far as any colon, as they do
+  partway through a move by a link. Any other two names are two messages.
 - Any other folder that gives no message, but has a subfolder that isn't hidden, is an error,
   whatever the other sources hold.
 - An empty file, an empty folder and an empty Maildir are empty mailboxes. It's an error to have no

@@ -16,6 +16,10 @@ After the rules, name any number of mbox files, files of one message, folders of
 A Maildir is a folder with a subfolder named `cur`, and only its `cur` and `new` are read, with
 each file as one message. No other subfolders are read, so name each one that you want.
 
+A Maildir may be in use. If mail in it is moved, renamed, delivered or deleted during the load, it's
+read again. After five such readings the load fails, saying that it changed while it was read. Any
+other folder is listed with the same care, and a file that's renamed after that is an error.
+
 | Key | What it does |
 |-|-|
 | ↑ ↓, Tab | Select a rule or a message, and switch between the two lists |
@@ -146,6 +150,7 @@ of space.
   crashes and disk faults.
 - Rules with single and curly quotes in generated places are read or refused.
 - Mailboxes with generated separators, bodies, and wrapped or untidy headers are read.
-- Maildirs and other folders with generated layouts are read.
+- Maildirs and other folders with generated layouts are read, and so is a Maildir in which mail is
+  being moved, delivered and deleted. The built program loads one of 50,001 while a message moves.
 - The built program is run on 300 rules and 40,000 messages, half of them in a Maildir. `f` is timed
   in it, to be under a second on 60 rules and 2,000 samples, and under ten on 200 and 20,000.

@@ -3,9 +3,11 @@
 // Replays sample messages through an outline of mail filing rules, while the user reorders them.
 import cli
 import file_changes { Snapshot }
+import file_details
 import io
 import screen_io { ScreenIo }
-import system
+import system { FileTime }
+import tasks
 import terminal
 import unicode
 import extra/term_ui as ui
@@ -25,6 +27,8 @@ claim never uses files except [
   io.read,
   io.stat,
   io.list,
+  io.list_names,
+  file_details.metadata,
   io.reader,
   io.Reader.each_line,
   Snapshot.replace_if_unchanged,
@@ -42,6 +46,9 @@ Options is cli.Cli { rules as "RULES", messages as "MESSAGES" }
 
 // How long the program has to finish after a signal such as SIGTERM.
 const time_to_stop = 5s
+
+// How many times a folder is read, if it keeps changing, before the load fails.
+const max_readings = 5
 
 type Failure { message: LogLine }
 
@@ -117,11 +124,22 @@ fn load_messages(sources: [cli.File]) -> List<Message> {
 
 fn read_source(path: Path) -> List<Message> {
   if not is_folder(path) { return read_mailbox(path, :many) }
-  if is_folder("{path}/cur") { return read_maildir(path) }
-  messages = read_folder(path, :many)
+  if is_folder("{path}/cur") {
+    folders: List<Path> = ["{path}/cur", "{path}/new"]
+    return read_while_still(path, folders, () => read_maildir(folders))
+  }
+
+  // A file that's renamed once it has been listed fails to open, so it can't be lost silently.
+  entries = read_while_still(path, [path], () => visible_entries(path))
+  var messages = List<Message>()
+  for entry in entries {
+    if entry.stat.kind is not :folder {
+      messages.append(read_mailbox("{path}/{entry.name}", :many))
+    }
+  }
 
   // The user must have meant the mail that's further down, and its rules would be called unused.
-  if messages.is_empty() and visible_entries(path).any(entry => entry.stat.kind is :folder) {
+  if messages.is_empty() and entries.any(entry => entry.stat.kind is :folder) {
     fail Failure {
       message: "{path.display()} has no messages of its own, and subfolders aren't read",
     }
@@ -130,21 +148,57 @@ fn read_source(path: Path) -> List<Message> {
   messages
 }
 
-fn read_maildir(path: Path) -> List<Message> {
-  var messages = read_folder("{path}/cur", :one)
-  if is_folder("{path}/new") { messages.append(read_folder("{path}/new", :one)) }
-  messages
-}
-
-fn read_folder(path: Path, per_file: Capacity) -> List<Message> {
-  var messages = List<Message>()
-  for entry in visible_entries(path) {
-    if entry.stat.kind is not :folder {
-      messages.append(read_mailbox("{path}/{entry.name}", per_file))
+fn read_maildir(folders: [Path]) -> List<Message> {
+  var messages = List<Message>(), seen = Set<(Int, Int, Text)>()
+  for folder in folders {
+    if not is_folder(folder) { continue }
+    for entry in visible_entries(folder) {
+      // Some programs move a message by linking it, and then removing the old name. Meanwhile the
+      // file has two names, which agree as far as any colon.
+      if entry.stat.kind is not :folder
+          and seen.add((entry.stat.device, entry.stat.inode, entry.name.cut(':').0)) {
+        messages.append(read_mailbox("{folder}/{entry.name}", :one))
+      }
     }
   }
 
   messages
+}
+
+// A listing can miss or repeat a file that's being moved. So what `read` returns, or fails with,
+// counts only if no name in `folders` changed while it ran.
+fn read_while_still<T: Owned, E>(source: Path, folders: [Path], read: fn() -> T fails E) -> T {
+  for _ in 0..max_readings {
+    before = folders.map(folder => state_of(folder))
+    for state in before {
+      if state is some(found) { wait_for_next_tick(found.changed) }
+    }
+
+    found = read() catch e {
+      if folders.map(folder => state_of(folder)) == before { fail e }
+      continue
+    }
+
+    if folders.map(folder => state_of(folder)) == before { return found }
+  }
+
+  fail Failure { message: "{source.display()} changed while it was read" }
+}
+
+// The time shows a move that was taken back. The names are for disks that don't keep that time.
+type FolderState { names: List<Text>, changed: FileTime }
+
+fn state_of(folder: Path) -> FolderState? {
+  if not is_folder(folder) { return none }
+  names = io.list_names(folder)
+  details = try file_details.metadata(folder, follow: true)
+  FolderState { names, changed: details.changed }
+}
+
+// Two changes within one tick of a disk's clock have the same time, so the second wouldn't show.
+fn wait_for_next_tick(changed: FileTime) {
+  tick = if changed.subsecond_nanos == 0 { 2s } else { 20ms }
+  if Clock.now() - changed.moment() < tick { _ = tasks.sleep(tick) }
 }
 
 fn is_folder(path: Path) -> Bool { io.stat(path)?.kind == :folder }

@@ -702,6 +702,31 @@ test "each message that stays in a Maildir is one sample, or the load says that 
   expect loaded == "0,1,2" or (chores.size > 2 and loaded == `"md" changed while it was read`)
 }
 
+test "a Maildir that never stands still is refused, and so is any other folder" {
+  run_as_written()
+  save_letter("md/cur/0", "Hello")
+  source = each("md", "md/cur")
+  Env.arguments = ["rules", source]
+  Stdin.after(100s, "q")
+  (code, _) = tasks.all(main, () => {
+    for number in 0..1000 {
+      io.rename("md/cur/{number}", "md/cur/{number + 1}", durable: false)
+      _ = tasks.sleep(5ms)
+    }
+  })
+
+  expect code == 1 and has_logged("\"{source}\" changed while it was read")
+}
+
+test "two names in a Maildir are one message only if they're one file, and agree as far as the colon" {
+  save_letter("md/new/1", "Linked")
+  save_letter("md/cur/1:2,T", "Other")
+  file_details.make_hard_link("md/new/1", "md/cur/1:2,S")
+  expect lasting_subjects("md") == "Linked,Other"
+  file_details.make_hard_link("md/new/1", "md/cur/2:2,S")
+  expect lasting_subjects("md") == "Linked,Linked,Other"
+}
+
 // The subjects of a source's samples but for those that come or go, or else the complaint.
 fn lasting_subjects(path: Path) -> Text {
   samples = read_source(path) catch e {
