@@ -738,3 +738,18 @@ fn lasting_subjects(path: Path) -> Text {
 
   samples.map(sample => sample.subject).filter(subject => subject != "Passing").sorted().join(",")
 }
+
+test "a mailbox whose lines end in CR alone gives the same samples and routes" {
+  save_example("")
+  before = replay_of(["mail"])
+  Fs.files["mail"] = example_mail.replace("\n", "\r")
+  expect before.messages.size == 8 and replay_of(["mail"]) == before
+}
+
+test "a message whose lines end in CR alone is read, from any kind of source" {
+  save_example("")
+  (path, source) = each(("one", "one"), ("folder/1", "folder"), ("md/cur/1", "md"))
+  Fs.write_file(path, "From: a@b.example\rSubject: Invoice\r\rHello\r")
+  replay = replay_of([source])
+  expect subjects_of(replay) == ["Invoice"] and replay.routes[0].folder == "Invoices"
+}
