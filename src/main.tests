@@ -753,3 +753,63 @@ test "a message whose lines end in CR alone is read, from any kind of source" {
   replay = replay_of([source])
   expect subjects_of(replay) == ["Invoice"] and replay.routes[0].folder == "Invoices"
 }
+
+table Ending | text: Str {
+  lf         | "\n"
+  cr_lf      | "\r\n"
+  cr         | "\r"
+}
+
+table MailLine | text: Str {
+  blank        | ""
+  envelope     | "From a@x.example Mon Jan  4 09:00:00 2027"
+  undated      | "From a"
+  sender       | "From: Ann <a@x.example>"
+  subject      | "Subject: Your"
+  wrapped      | " invoice"
+  prose        | "Pay up"
+}
+
+// A file is read in pieces, and the first is 4 KB.
+type Padding = Int where 4050 <= it <= 4100
+
+fn samples_in(text: Str, source: Str) -> List<Message> {
+  Fs.write_file("md/cur/1", text)
+  read_source(system.any_path(source))
+}
+
+test "mail reads the same however its lines end, in any kind of source" (
+  drawn: List<(MailLine, Ending)>,
+  padding: Padding?,
+  has_mark: Bool,
+  ends_its_last_line: Bool,
+) {
+  source = each("md", "md/cur", "md/cur/1")
+  mark = if has_mark { "\u{feff}" } else { "" }
+  lines: List<Text> = ["{mark}From {"a".repeat(padding else 1)}", "Subject: First"]
+    + drawn.map(((line, _)) => Text(line.text))
+  expected = samples_in(lines.join("\n"), source)
+  for ending in Ending.all {
+    last = if ends_its_last_line { ending.text } else { "" }
+    expect samples_in(lines.join(ending.text) + last, source) == expected
+  }
+
+  // Once the first line has ended in CR alone, the others may end in any way.
+  var mixed = "{lines[0]}\r{lines[1]}"
+  for (line, ending) in drawn {
+    mixed.add(if mixed.ends_with("\r") and ending is :lf { "\r\n" } else { ending.text })
+    mixed.add(line.text)
+  }
+
+  expect samples_in(mixed, source) == expected
+}
+
+test "a CR ends no line unless the first line ends in CR alone" {
+  (text, subject) = each(
+    ("To: me\nSubject: Your\rinvoice\n", "Your\rinvoice"),
+    ("To: me\r\nSubject: Your\rinvoice\r\n", "Your\rinvoice"),
+    // This was converted to CR LF twice.
+    ("To: me\r\r\nSubject: Your\r\r\n invoice\r\r\n\r\r\nPay up\r\r\n", "Your invoice"),
+  )
+  expect samples_in(text, "md/cur/1") == [Message.new("", subject)]
+}
