@@ -105,6 +105,8 @@ None.
   whatever the other sources hold.
 - An empty file, an empty folder and an empty Maildir are empty mailboxes. It's an error to have no
   samples at all, or no rules.
+- A first line that ends in several CRs and then LF, as after converting to CR LF twice, doesn't end
+  in CR alone. In a file whose first line does, LF and CR LF each still end one line.
 - In an mbox, a message starts at each line like `From SENDER Mon Jan  4 09:00:00 2027`. Any other
   `From ` line starts one only after a blank line, and if a header with From, To or Subject follows.
   `From`, any spaces and a colon begin a field, and never separate messages.

@@ -78,6 +78,8 @@ Pins are saved at the end of the rules file, each as its sender, subject and fol
   Its text may then join the sender or the subject.
 - A whole message that's quoted in a body counts as a sample if an mbox leaves its `From ` line
   unescaped, as those that rely on Content-Length do.
+- A CR alone ends a line of mail only in a file whose first line ends that way. In any other file,
+  lines end only in LF or CR LF, so messages with CR alone that were joined onto it are misread.
 - Only `q` saves. If the terminal is closed first, the changes are lost.
 - There's no redo, and `u` doesn't undo pinning, unpinning or an earlier run's moves.
 
@@ -149,7 +151,7 @@ of space.
   and read again, and each comment has to stay under or above its rule. Saving is also tried under
   crashes and disk faults.
 - Rules with single and curly quotes in generated places are read or refused.
-- Mailboxes with generated separators, bodies, and wrapped or untidy headers are read.
+- Mailboxes with generated separators, bodies, line endings, and wrapped or untidy headers are read.
 - Maildirs and other folders with generated layouts are read, and so is a Maildir in which mail is
   being moved, delivered and deleted. The built program loads one of 50,001 while a message moves.
 - The built program is run on 300 rules and 40,000 messages, half of them in a Maildir. `f` is timed

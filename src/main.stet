@@ -12,6 +12,7 @@ import terminal
 import unicode
 import extra/term_ui as ui
 import ./app { App }
+import ./lines
 import ./mailbox { Capacity }
 import ./message { Message }
 import ./outline { Outline }
@@ -31,6 +32,7 @@ claim never uses files except [
   file_details.metadata,
   io.reader,
   io.Reader.each_line,
+  io.Reader.fill,
   Snapshot.replace_if_unchanged,
 ]
 
@@ -210,7 +212,7 @@ fn visible_entries(folder: Path) -> List<io.Entry> {
 fn read_mailbox(path: Path, capacity: Capacity) -> List<Message> {
   {
     var reader = mailbox.Reader.new(capacity)
-    io.reader(path).each_line(line => reader.add_line(line))
+    lines.each_line(io.reader(path), line => reader.add_line(line))
     reader.finish()
   } catch mailbox.NotMail(_) {
     fail Failure { message: "{path.display()} isn't mail: it has no From or Subject header" }
