@@ -81,6 +81,11 @@ Pins are saved at the end of the rules file, each as its sender, subject and fol
 - A CR alone ends a line of mail only in a file whose first line ends that way. In any other file,
   lines end only in LF or CR LF, so messages with CR alone that were joined onto it are misread.
 - Only `q` saves. If the terminal is closed first, the changes are lost.
+- Keys and signals still wait while `f` searches. On 2,000 rules and 8 samples that's under a second
+  for a rule for each shop, and about one for a chain of 2,000 labels. It can take far longer with
+  many more samples as well, or if one message gets the same label from hundreds of rules, and
+  hundreds above those would add another label for it. If a search outlasts a signal by five
+  seconds, the program ends without printing the unsaved order and pins.
 - There's no redo, and `u` doesn't undo pinning, unpinning or an earlier run's moves.
 
 ## What's proved
@@ -130,9 +135,10 @@ Saving:
 ## What's checked as it runs
 The limits in package.stet let it change only the rules file, so it can't change the mail.
 
-The search for a fix uses fast code that's only tested, so it checks its answer on every call. If a
-check failed, the screen would report a panic, and nothing would change. It's proved that when the
-checks pass:
+The search for a fix is proved to know which moves would take the message to its pin's folder.
+Counting what else they'd refile is only tested, so it checks its answer on every call. If a check
+failed, the screen would report a panic, and nothing would change. It's proved that when the checks
+pass:
 - A fix that's found files the message in its pin's folder, and misfiles no other.
 - A fix is found whenever there is one, however far up or down its rule has to go.
 
@@ -155,4 +161,6 @@ of space.
 - Maildirs and other folders with generated layouts are read, and so is a Maildir in which mail is
   being moved, delivered and deleted. The built program loads one of 50,001 while a message moves.
 - The built program is run on 300 rules and 40,000 messages, half of them in a Maildir. `f` is timed
-  in it, to be under a second on 60 rules and 2,000 samples, and under ten on 200 and 20,000.
+  in it, to be under a second on 60 rules and 2,000 samples, and under ten on 200 and 20,000. It's
+  also timed to be under five on 2,000 rules and 8 samples, for seven shapes of list, with a fix and
+  without.

@@ -29,11 +29,9 @@ pub fn Batch.new(now: Replay) -> Batch {
 }
 
 fn passing(rule: Rule, now: Replay) -> BitSet {
-  tests = rule.tests.filter(test => test is not :has_label(_))
-  no_labels = Set<Text>()
   var passed = BitSet.new()
   for index, sample in now.messages {
-    if tests.all(test => route.passes(test, sample.value, no_labels)) { passed.add(index) }
+    if route.passes_header(rule, sample.value) { passed.add(index) }
   }
 
   passed

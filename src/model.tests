@@ -548,7 +548,11 @@ fn expect_best_fixes(drafts: [Draft], kinds: [Int], held: [Bool; 4]) {
   for folder in ["Inbox", "red", "blue"] {
     pins[kinds[0]] = folder
     desk.pin(0, folder)
-    expect offered_fix(desk, drafts) == best_fix(tree, kinds, pins, kinds[0])
+    best = best_fix(tree, kinds, pins, kinds[0])
+
+    // The first search uses sweeps, and the second a batch.
+    expect offered_fix(desk, drafts, max_kinds: 8) == best
+    expect offered_fix(desk, drafts, max_kinds: 0) == best
     expect_one_undo_of_a_fix(desk)
   }
 }
@@ -566,8 +570,8 @@ fn expect_one_undo_of_a_fix(before: Sorter) {
   expect desk.undo() is :nowhere_to_go
 }
 
-fn offered_fix(desk: Sorter, drafts: [Draft]) -> Text {
-  found = fix.find(desk.current.value, desk.pins.value, 0) catch e { return "{e}" }
+fn offered_fix(desk: Sorter, drafts: [Draft], max_kinds: Size) -> Text {
+  found = fix.find(desk.current.value, desk.pins.value, 0, max_kinds) catch e { return "{e}" }
   order = Sorter.new(found.replay.outline, [])
   name = found.replay.outline.entries[found.at].rule.name
   :fix(_, direction) = found.change else panic("a fix has a direction")

@@ -165,6 +165,113 @@ pub fn Outline.slide(self, at: Size, direction: Direction) -> List<Moved> {
   orders
 }
 
+// Where a slide can take the rules in `at..end`. `cuts` are the edges of the neighbors on their
+// way, from the top. So the last is `at` if they're going up, and the first is `end` if they're
+// going down.
+pub data Track { at: Size, end: Size, direction: Direction, cuts: List<Size> }
+
+// `start..end` holds one rule and all that are nested under it.
+pub spec fn is_branch(entries: [Entry], start: Int, end: Int) -> Bool {
+  0 <= start < end <= entries.size
+    and (every inner in start + 1..end { entries[inner].depth > entries[start].depth })
+    and (end == entries.size or entries[end].depth <= entries[start].depth)
+}
+
+// The cuts are those of each neighbor in turn, until there are no more.
+pub spec fn Track.fits(self, entries: [Entry]) -> Bool {
+  if not is_branch(entries, @at, @end) or @cuts.size == 0 { return false }
+  (first, last, depth) = (@cuts[0], @cuts[@cuts.size - 1], entries[@at].depth)
+  (every cut in @cuts { first <= cut <= last <= entries.size })
+    and (every next in 1..@cuts.size {
+      is_branch(entries, @cuts[next - 1], @cuts[next]) and entries[@cuts[next - 1]].depth == depth
+    })
+    and match @direction {
+      :up => last == @at and (first == 0 or entries[first - 1].depth < depth)
+      :down => first == @end and (last == entries.size or entries[last].depth < depth)
+      :inward | :outward => false
+    }
+}
+
+// The order when the rules are at `cut`, of any list that has an item for each rule.
+pub spec fn Track.arranged<T: Exact>(self, items: [T], cut: Int) -> [T] {
+  if not (@cuts.size > 0
+      and @cuts[0] <= cut <= @cuts[@cuts.size - 1] <= items.size
+      and @at <= @end <= items.size) {
+    return items
+  }
+
+  (first, last) = (@cuts[0], @cuts[@cuts.size - 1])
+  items[..min(first, @at)]
+    + items[first..cut]
+    + items[@at..@end]
+    + items[cut..last]
+    + items[max(last, @end)..]
+}
+
+// Which of the cuts the rules are at after this step of the slide, counting from 0.
+pub fn Track.cut_after(self, step: Size) -> Int {
+  if @direction is :up { @cuts.size - 2 - step } else { step + 1 }
+}
+
+// Describes a slide up or down, without making any of its orders.
+pub fn Outline.track(self, at: Size, direction: Direction) -> Track {
+  require at < @entries.size, direction is :up | :down
+
+  claim result.at == at and result.direction == direction and result.fits(@entries)
+
+  end = @branch_end(at)
+  var cut = if direction is :up { at } else { end }
+  var cuts: List<Size> = [cut]
+  if direction is :up {
+    while @neighbor_above(cut) is some(above) {
+      invariant cuts.first() == at and cuts.last() == cut and cut <= at
+      invariant @entries[cut].depth == @entries[at].depth
+      invariant every each in cuts { cut <= each <= at }
+      invariant every next in 1..cuts.size {
+        is_branch(@entries, cuts[next], cuts[next - 1])
+          and @entries[cuts[next]].depth == @entries[at].depth
+      }
+
+      cut = above
+      cuts.push(cut)
+    }
+
+    cuts.reverse()
+  } else {
+    while cut < @entries.size and @entries[cut].depth == @entries[at].depth {
+      invariant cuts.first() == end and cuts.last() == cut and cut <= @entries.size
+      invariant cut == @entries.size or @entries[cut].depth <= @entries[at].depth
+      invariant every each in cuts { end <= each <= cut }
+      invariant every next in 1..cuts.size {
+        is_branch(@entries, cuts[next - 1], cuts[next])
+          and @entries[cuts[next - 1]].depth == @entries[at].depth
+      }
+
+      cut = @branch_end(cut)
+      cuts.push(cut)
+    }
+  }
+
+  Track { at, end, direction, cuts }
+}
+
+// A track has a cut for each step of the slide, and says what order that step gives.
+pub proof fn a_track_follows_the_slide(rules: Outline, track: Track) {
+  require track.fits(rules.entries)
+
+  claim rules.slide(track.at, track.direction).size == track.cuts.size - 1
+  claim every step, moved in rules.slide(track.at, track.direction) {
+    moved.outline.entries == track.arranged(rules.entries, track.cuts[track.cut_after(step)])
+  }
+
+  orders = rules.slide(track.at, track.direction)
+  start = Moved { outline: rules, at: track.at }
+  prove is_at_cut(start, rules.entries, track, track.cut_of(0))
+  steps_follow_the_cuts(start, orders, rules.entries, track, track.cuts.size - 1)
+  now = if track.cuts.size == 1 { start } else { orders[track.cuts.size - 2] }
+  stops_at_the_last_cut(now, rules.entries, track)
+}
+
 // The rule that the one at `at` has just passed, by going up or down.
 pub fn Outline.last_passed(self, at: Size, direction: Direction) -> Size {
   require at < @entries.size

@@ -143,6 +143,11 @@ fn find_matches(entries: [Entry], sample: Message) -> List<Bool> {
   matched
 }
 
+// Whether the sample passes the rule's own tests of the sender and the subject.
+pub fn passes_header(rule: Rule, sample: Message) -> Bool {
+  rule.tests.all(test => test is :has_label(_) or passes(test, sample, Set()))
+}
+
 pub fn passes(test: Test, sample: Message, labels: Set<Text>) -> Bool {
   match test {
     :sender_contains(text) => sample.sender_key.contains(text)

@@ -1,12 +1,13 @@
 #!/usr/bin/env python3
 # Times f at the two sizes that have a time limit. Most of the rules are a chain of labels, so that
 # nearly every move of one takes the message to its pin's folder, and has to be tried on the rest.
+# Varied samples are of too many kinds to follow one by one, so they time the batch.
 import random
 from on_terminal import running
 
 
-def check(rule_count, message_count, time_limit, is_all_pinned):
-    links = rule_count * 3 // 4
+def check(rule_count, message_count, time_limit, is_all_pinned, is_varied):
+    links = rule_count // 4 if is_varied else rule_count * 3 // 4
     rules = ["Link 0: label l0"]
     rules += [f"Link {n}: if label is l{n - 1} then label l{n}" for n in range(1, links)]
     rules.append(f"Thief: if label is l{links - 1} and subject contains invoice then file News")
@@ -14,8 +15,10 @@ def check(rule_count, message_count, time_limit, is_all_pinned):
         rules.append(f'Topic {n}: if subject contains "<{n}>" then file Topic{n}')
 
     chance = random.Random(1)
-    topics = [chance.randrange(rule_count - links - 1) for _ in range(message_count - 1)]
-    subjects = ["Invoice"] + [f"Invoice {n} <{topic}>" for n, topic in enumerate(topics)]
+    subjects = ["Invoice"]
+    for n in range(message_count - 1):
+        topics = [chance.randrange(rule_count - links - 1) for _ in range(3 if is_varied else 1)]
+        subjects.append(f"Invoice {n} " + "".join(f"<{topic}>" for topic in topics))
     pins = ['"" "Invoice" "Inbox"']
     if is_all_pinned:
         pins += [f'"" "{subject}" "News"' for subject in subjects[1:]]
@@ -31,5 +34,6 @@ def check(rule_count, message_count, time_limit, is_all_pinned):
 
 
 for is_all_pinned in [False, True]:
-    check(60, 2_000, 1, is_all_pinned)
-    check(200, 20_000, 10, is_all_pinned)
+    for is_varied in [False, True]:
+        check(60, 2_000, 1, is_all_pinned, is_varied)
+        check(200, 20_000, 10, is_all_pinned, is_varied)

@@ -1,0 +1,243 @@
+// Finds where one sample ends up for every place that a rule can slide to, in about one pass over
+// the rules. Passing one more neighbor seldom makes a difference, and then the rest isn't replayed.
+import ./message { Message }
+import ./outline { Entry, Outline, Track, encloses }
+import ./route { inbox, is_added_before, should_match }
+import ./rule { Test }
+
+part proofs/sweep
+
+// A rule, as it acts on the sample. Labels are known by number.
+type Turn {
+  depth: Size,
+  // Whether the sample passes its tests of the sender and the subject.
+  passes: Bool,
+  needs: List<Size>,
+  adds: List<Size>,
+  // If the rule files or stops, whether that leaves the sample in the folder that's asked about.
+  verdict: Bool?,
+}
+
+// How far the sample has got. Once there's a verdict, no later rule matters.
+type Progress {
+  labels: List<Bool>,
+  // A rule that's any deeper is under a test that failed.
+  open_depth: Int = 0,
+  verdict: Bool? = none,
+}
+
+// Asks whether `sample` ends up in `folder`.
+pub type Sweep {
+  pub readonly rules: Outline,
+  pub readonly sample: Message,
+  pub readonly folder: Text,
+  numbers: Map<Text, Size>,
+  turns: List<Turn>,
+}
+  claim is_numbering(@numbers) and stand_for(@turns, @rules.entries, @sample, @folder, @numbers)
+
+pub fn Sweep.new(rules: Outline, sample: Message, folder: Str) -> Sweep {
+  claim result.rules == rules and result.sample == sample and result.folder == folder
+
+  numbers = number_labels(rules.entries)
+  turns = rules.entries.map(entry => turn_of(entry, sample, folder, numbers))
+  Sweep { rules, sample, folder, numbers, turns }
+}
+
+// A label that no rule tests makes no difference, so it gets no number.
+fn number_labels(entries: [Entry]) -> Map<Text, Size> {
+  claim is_numbering(result)
+
+  var numbers = Map<Text, Size>()
+  for entry in entries {
+    invariant is_numbering(numbers)
+
+    for test in entry.rule.tests {
+      invariant is_numbering(numbers)
+
+      if test is :has_label(label) and not numbers.has(label) { numbers[label] = numbers.size }
+    }
+  }
+
+  numbers
+}
+
+fn turn_of(entry: Entry, sample: Message, folder: Str, numbers: Map<Text, Size>) -> Turn {
+  proved require is_numbering(numbers)
+
+  claim stands_for(result, entry, sample, folder, numbers)
+
+  rule = entry.rule.value
+  var needs = List<Size>()
+  for done, test in rule.tests {
+    invariant are_needs(needs, rule.tests[..done], numbers)
+
+    if test is :has_label(label) { needs.push(numbers[label]) }
+  }
+
+  settles = rule.folder is not none or rule.stops
+  Turn {
+    depth: entry.depth,
+    passes: route.passes_header(rule, sample),
+    needs,
+    adds: rule.labels.filter_map(label => numbers.get(label)),
+    verdict: if settles { (rule.folder else inbox) == folder } else { none },
+  }
+}
+
+// The answer after each step of the slide along `track`.
+pub fn Sweep.slide(self, track: Track) -> List<Bool> {
+  proved require track.fits(@rules.entries)
+
+  // It's what a replay of each order would say.
+  claim result.size == track.cuts.size - 1
+  claim result.size == @rules.slide(track.at, track.direction).size
+  claim every step, moved in @rules.slide(track.at, track.direction) {
+    result[step] == (route.replay(moved.outline.entries, @sample).folder == @folder)
+  } by {
+    outline.a_track_follows_the_slide(@rules, track)
+    arranged_turns_give_the_folder(self, track, track.cuts[track.cut_after(step)], moved.outline)
+  }
+
+  proof outline.a_track_follows_the_slide(@rules, track)
+  proof turns_fit(self, track)
+  verdicts = verdicts_at_cuts(@turns, track, Progress { labels: List.filled(@numbers.size, false) })
+  otherwise = @folder == inbox
+  List.filled_by(track.cuts.size - 1, step => verdicts[track.cut_after(step)] else otherwise)
+}
+
+fn verdicts_at_cuts(turns: [Turn], track: Track, start: Progress) -> List<Bool?> {
+  proved require is_track(turns, track)
+
+  claim result.size == track.cuts.size
+  claim every index, cut in track.cuts {
+    result[index] == after_turns(start, track.arranged(turns, cut)).verdict
+  }
+
+  branch = turns[track.at..track.end]
+  depth = branch[0].depth
+  (first, last) = (track.cuts[0], track.cuts[track.cuts.size - 1])
+  (head, tail) = (turns[..min(first, track.at)], turns[max(last, track.end)..])
+
+  // The progress just before and just after the sliding rules, if they're at the present cut.
+  var before = copy start
+  before.pass(head, depth)
+  var after = copy before
+  after.pass(branch, depth)
+
+  var verdict = after.finish(turns[first..last], tail, depth)
+  var verdicts: List<Bool?> = [verdict]
+  prove head + turns[first..first] == head
+  proof parts_give_the_verdict(start, turns, track, 0)
+  for next in 1..track.cuts.size {
+    invariant verdicts.size == next
+    invariant before == after_passing(start, head + turns[first..track.cuts[next - 1]], depth)
+    invariant after == after_passing(before, branch, depth)
+    invariant verdict == last_verdict(after, turns[track.cuts[next - 1]..last], tail, depth)
+    invariant every done in 0..next {
+      verdicts[done] == after_turns(start, track.arranged(turns, track.cuts[done])).verdict
+    }
+
+    (previous, cut) = (track.cuts[next - 1], track.cuts[next])
+    neighbor = turns[previous..cut]
+    prove head + turns[first..previous] + neighbor == head + turns[first..cut]
+    prove neighbor + turns[cut..last] == turns[previous..last]
+    proof cuts_start_rules(turns, track, next)
+    proof passes_join(start, head + turns[first..previous], neighbor, depth, depth)
+    proof passes_join(after, neighbor, turns[cut..last], depth, depth)
+    if not trade_places(edit before, edit after, branch, neighbor) {
+      verdict = after.finish(turns[cut..last], tail, depth)
+    }
+
+    proof parts_give_the_verdict(start, turns, track, next)
+    verdicts.push(verdict)
+  }
+
+  verdicts
+}
+
+// Moves `branch` below `neighbor`. Returns true only if the rules below both can't tell.
+fn trade_places(
+  edit before: Progress,
+  edit after: Progress,
+  branch: [Turn],
+  neighbor: [Turn],
+) -> Bool {
+  proved require branch.size > 0
+  proved require is_branch(branch, branch[0].depth), is_branch(neighbor, branch[0].depth)
+  proved require before.open_depth <= branch[0].depth
+  proved require after == after_passing(before, branch, branch[0].depth)
+
+  claim before == after_passing(old before, neighbor, branch[0].depth)
+  claim after == after_passing(before, branch, branch[0].depth)
+  claim if result { after == after_passing(old after, neighbor, branch[0].depth) }
+
+  depth = branch[0].depth
+  proof a_miss_changes_nothing(before, neighbor, depth)
+  proof a_miss_changes_nothing(after, neighbor, depth)
+  if not before.matches(neighbor[0]) and not after.matches(neighbor[0]) { return true }
+
+  did_match = before.matches(branch[0])
+  proof a_miss_changes_nothing(before, branch, depth)
+  before.pass(neighbor, depth)
+  after.pass(neighbor, depth)
+  proof a_miss_changes_nothing(before, branch, depth)
+  if not did_match and not before.matches(branch[0]) { return true }
+
+  var traded = copy before
+  traded.pass(branch, depth)
+  is_same = traded == after
+  after = traded
+  is_same
+}
+
+fn Progress.matches(self, turn: Turn) -> Bool {
+  claim result == is_match(self, turn)
+
+  @verdict is none
+    and turn.depth <= @open_depth
+    and turn.passes
+    and turn.needs.all(label => @labels[label])
+}
+
+// Takes these turns, and gets ready for a rule that's no deeper than `next_depth`.
+fn Progress.pass(edit self, turns: [Turn], next_depth: Size) {
+  claim self == after_passing(old self, turns, next_depth)
+
+  for done, turn in turns {
+    invariant self == after_turns(old self, turns[..done])
+
+    if @verdict is not none {
+      proof a_verdict_is_final(old self, turns, done)
+      break
+    }
+
+    prove turns[..done + 1][..done] == turns[..done]
+    @take_turn(turn)
+  }
+
+  @open_depth = min(@open_depth, next_depth)
+}
+
+fn Progress.take_turn(edit self, turn: Turn) {
+  proved require @verdict is none
+
+  claim self == after_turn(old self, turn)
+
+  if @matches(turn) {
+    for label in turn.adds { @labels[label] = true }
+    (@open_depth, @verdict) = (turn.depth + 1, turn.verdict)
+  } else {
+    @open_depth = min(@open_depth, turn.depth)
+  }
+}
+
+// The verdict once `passed` and then `tail` have had their turns.
+fn Progress.finish(self, passed: [Turn], tail: [Turn], depth: Size) -> Bool? {
+  claim result == last_verdict(self, passed, tail, depth)
+
+  var ahead = copy self
+  ahead.pass(passed, depth)
+  ahead.pass(tail, 0)
+  ahead.verdict
+}
