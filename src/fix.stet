@@ -174,8 +174,6 @@ fn kinds_of(now: Replay, pins: Pins, max_kinds: Size) -> List<Kind>? {
 
   var kinds = List<Kind>(), places = Map<(Bool, List<Bool>), Size>()
   for index, sample in now.messages {
-    invariant are_kinds(kinds, now, pins)
-
     folder = now.routes[index].folder
     is_protected = pins.folder_of(sample.value) == folder
     passed = now.outline.entries.map(entry => route.passes_header(entry.rule.value, sample.value))
@@ -218,20 +216,12 @@ fn Search.try_slide(
   }
 
   for step, is_reached in reached {
-    invariant is_promising(now, pins, index, findings.best)
-    invariant if findings.best is none { (old findings).best is none }
     invariant if now.outline.slide(track.at, track.direction) returns orders {
       if findings.best is none { has_no_fix(now, pins, index, orders[..step]) }
     }
 
     prove if now.outline.slide(track.at, track.direction) returns orders {
       if reaches_pin(now, pins, orders[step].outline, index) returns does { does == is_reached }
-    }
-
-    prove if now.outline.slide(track.at, track.direction) returns orders {
-      if not is_reached or costs.get(step) == some(none) {
-        not is_fix(now, pins, orders[step].outline, index)
-      }
     }
 
     if not is_reached { continue }
@@ -258,13 +248,7 @@ fn costs_by_sweeps(kinds: [Kind], now: Replay, pins: Pins, track: Track) -> List
 
   var costs = List<Int?>.filled(track.cuts.size - 1, 0)
   for kind in kinds {
-    invariant costs.size == track.cuts.size - 1
-    invariant every step, moved in orders {
-      if costs.get(step) == some(none) { not keeps_pins(now, pins, moved.outline) }
-    }
-
     for step, stays in kind.sweep.slide(track) {
-      invariant costs.size == track.cuts.size - 1
       invariant every other, moved in orders {
         if costs.get(other) == some(none) { not keeps_pins(now, pins, moved.outline) }
       }

@@ -225,7 +225,6 @@ pub fn Outline.track(self, at: Size, direction: Direction) -> Track {
   if direction is :up {
     while @neighbor_above(cut) is some(above) {
       invariant cuts.first() == at and cuts.last() == cut and cut <= at
-      invariant @entries[cut].depth == @entries[at].depth
       invariant every each in cuts { cut <= each <= at }
       invariant every next in 1..cuts.size {
         is_branch(@entries, cuts[next], cuts[next - 1])
@@ -240,12 +239,6 @@ pub fn Outline.track(self, at: Size, direction: Direction) -> Track {
   } else {
     while cut < @entries.size and @entries[cut].depth == @entries[at].depth {
       invariant cuts.first() == end and cuts.last() == cut and cut <= @entries.size
-      invariant cut == @entries.size or @entries[cut].depth <= @entries[at].depth
-      invariant every each in cuts { end <= each <= cut }
-      invariant every next in 1..cuts.size {
-        is_branch(@entries, cuts[next - 1], cuts[next])
-          and @entries[cuts[next - 1]].depth == @entries[at].depth
-      }
 
       cut = @branch_end(cut)
       cuts.push(cut)
@@ -266,7 +259,6 @@ pub proof fn a_track_follows_the_slide(rules: Outline, track: Track) {
 
   orders = rules.slide(track.at, track.direction)
   start = Moved { outline: rules, at: track.at }
-  prove is_at_cut(start, rules.entries, track, track.cut_of(0))
   steps_follow_the_cuts(start, orders, rules.entries, track, track.cuts.size - 1)
   now = if track.cuts.size == 1 { start } else { orders[track.cuts.size - 2] }
   stops_at_the_last_cut(now, rules.entries, track)

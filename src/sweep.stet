@@ -50,11 +50,7 @@ fn number_labels(entries: [Entry]) -> Map<Text, Size> {
 
   var numbers = Map<Text, Size>()
   for entry in entries {
-    invariant is_numbering(numbers)
-
     for test in entry.rule.tests {
-      invariant is_numbering(numbers)
-
       if test is :has_label(label) and not numbers.has(label) { numbers[label] = numbers.size }
     }
   }
@@ -95,12 +91,10 @@ pub fn Sweep.slide(self, track: Track) -> List<Bool> {
   claim every step, moved in @rules.slide(track.at, track.direction) {
     result[step] == (route.replay(moved.outline.entries, @sample).folder == @folder)
   } by {
-    outline.a_track_follows_the_slide(@rules, track)
     arranged_turns_give_the_folder(self, track, track.cuts[track.cut_after(step)], moved.outline)
   }
 
   proof outline.a_track_follows_the_slide(@rules, track)
-  proof turns_fit(self, track)
   verdicts = verdicts_at_cuts(@turns, track, Progress { labels: List.filled(@numbers.size, false) })
   otherwise = @folder == inbox
   List.filled_by(track.cuts.size - 1, step => verdicts[track.cut_after(step)] else otherwise)
@@ -127,21 +121,17 @@ fn verdicts_at_cuts(turns: [Turn], track: Track, start: Progress) -> List<Bool?>
 
   var verdict = after.finish(turns[first..last], tail, depth)
   var verdicts: List<Bool?> = [verdict]
-  prove head + turns[first..first] == head
   proof parts_give_the_verdict(start, turns, track, 0)
   for next in 1..track.cuts.size {
     invariant verdicts.size == next
     invariant before == after_passing(start, head + turns[first..track.cuts[next - 1]], depth)
+
+    // This is what lets a verdict stand when the rules trade places with no effect on `after`.
     invariant after == after_passing(before, branch, depth)
     invariant verdict == last_verdict(after, turns[track.cuts[next - 1]..last], tail, depth)
-    invariant every done in 0..next {
-      verdicts[done] == after_turns(start, track.arranged(turns, track.cuts[done])).verdict
-    }
 
     (previous, cut) = (track.cuts[next - 1], track.cuts[next])
     neighbor = turns[previous..cut]
-    prove head + turns[first..previous] + neighbor == head + turns[first..cut]
-    prove neighbor + turns[cut..last] == turns[previous..last]
     proof cuts_start_rules(turns, track, next)
     proof passes_join(start, head + turns[first..previous], neighbor, depth, depth)
     proof passes_join(after, neighbor, turns[cut..last], depth, depth)
@@ -174,14 +164,11 @@ fn trade_places(
 
   depth = branch[0].depth
   proof a_miss_changes_nothing(before, neighbor, depth)
-  proof a_miss_changes_nothing(after, neighbor, depth)
   if not before.matches(neighbor[0]) and not after.matches(neighbor[0]) { return true }
 
   did_match = before.matches(branch[0])
-  proof a_miss_changes_nothing(before, branch, depth)
   before.pass(neighbor, depth)
   after.pass(neighbor, depth)
-  proof a_miss_changes_nothing(before, branch, depth)
   if not did_match and not before.matches(branch[0]) { return true }
 
   var traded = copy before
@@ -212,7 +199,6 @@ fn Progress.pass(edit self, turns: [Turn], next_depth: Size) {
       break
     }
 
-    prove turns[..done + 1][..done] == turns[..done]
     @take_turn(turn)
   }
 

@@ -117,15 +117,11 @@ proof fn goes_up_a_cut(now: Moved, entries: [Entry], track: Track, index: Int) {
   (start, middle) = (track.cuts[index - 1], track.cuts[index])
   end = middle + (track.end - track.at)
   order = now.outline.entries
-  prove is_branch(entries, start, middle)
   prove order
     == entries[..middle]
       + entries[track.at..track.end]
       + entries[middle..track.at]
       + entries[track.end..]
-  prove middle == track.at or entries[middle].depth == entries[track.at].depth
-  prove is_branch(order, start, middle)
-  prove is_branch(order, middle, end)
   neighbors_trade_places(now.outline, start, middle, end)
   prove order[..start] + order[middle..end] + order[start..middle] + order[end..]
     == track.arranged(entries, start)
@@ -142,17 +138,12 @@ proof fn goes_down_a_cut(now: Moved, entries: [Entry], track: Track, index: Int)
 
   (start, middle, end) = (now.at, track.cuts[index], track.cuts[index + 1])
   order = now.outline.entries
-  prove is_branch(entries, middle, end)
   prove order
     == entries[..track.at]
       + entries[track.end..middle]
       + entries[track.at..track.end]
       + entries[middle..]
-  prove is_branch(order, start, middle)
-  prove is_branch(order, middle, end)
   neighbors_trade_places(now.outline, start, middle, end)
-  prove order[..start] + order[middle..end] + order[start..middle] + order[end..]
-    == track.arranged(entries, end)
 }
 
 proof fn stops_at_the_last_cut(now: Moved, entries: [Entry], track: Track) {
@@ -165,18 +156,6 @@ proof fn stops_at_the_last_cut(now: Moved, entries: [Entry], track: Track) {
   )
 
   claim now.outline.moved(now.at, track.direction) is none
-
-  order = now.outline.entries
-  end = now.at + (track.end - track.at)
-  prove order[now.at..end] == entries[track.at..track.end]
-  prove order[now.at].depth == entries[track.at].depth
-  if track.direction is :up {
-    prove now.at == 0 or order[now.at - 1].depth < order[now.at].depth
-  } else {
-    prove end == order.size or order[end].depth < order[now.at].depth
-    prove is_branch(order, now.at, end)
-    prove now.outline.branch_end(now.at) == end
-  }
 }
 
 // Which cut the rules are at once they've passed this many neighbors.

@@ -67,7 +67,6 @@ proof fn a_verdict_is_final(now: Progress, turns: [Turn], done: Int) {
 
   if done == turns.size { return }
   a_verdict_is_final(now, turns[..turns.size - 1], done)
-  prove turns[..turns.size - 1][..done] == turns[..done]
 }
 
 proof fn a_miss_changes_nothing(now: Progress, branch: [Turn], depth: Size) {
@@ -87,7 +86,6 @@ proof fn turns_join(now: Progress, upper: [Turn], lower: [Turn]) {
 
   if lower.size == 0 { return }
   turns_join(now, upper, lower[..lower.size - 1])
-  prove (upper + lower)[..upper.size + lower.size - 1] == upper + lower[..lower.size - 1]
 }
 
 proof fn passes_join(now: Progress, upper: [Turn], lower: [Turn], depth: Size, next_depth: Size) {
@@ -96,18 +94,11 @@ proof fn passes_join(now: Progress, upper: [Turn], lower: [Turn], depth: Size, n
   claim after_passing(after_passing(now, upper, depth), lower, next_depth)
     == after_passing(now, upper + lower, next_depth)
 
-  turns_join(now, upper, lower)
   middle = after_turns(now, upper)
   if lower.size == 0 { return }
   if middle.verdict is not none {
     a_verdict_is_final(middle, lower, 0)
-    a_verdict_is_final(leveled(middle, depth), lower, 0)
   } else {
-    prove lower == lower[..1] + lower[1..]
-    prove after_turns(middle, lower[..1]) == after_turn(middle, lower[0])
-    prove after_turns(leveled(middle, depth), lower[..1])
-      == after_turn(leveled(middle, depth), lower[0])
-    prove after_turn(leveled(middle, depth), lower[0]) == after_turn(middle, lower[0])
     turns_join(middle, lower[..1], lower[1..])
     turns_join(leveled(middle, depth), lower[..1], lower[1..])
   }
@@ -120,10 +111,6 @@ proof fn cuts_start_rules(turns: [Turn], track: Track, index: Int) {
     turns[track.cuts[index]..track.cuts[track.cuts.size - 1]],
     turns[track.at].depth,
   )
-
-  if index + 1 < track.cuts.size {
-    prove is_branch(turns[track.cuts[index]..track.cuts[index + 1]], turns[track.at].depth)
-  }
 }
 
 proof fn parts_give_the_verdict(start: Progress, turns: [Turn], track: Track, index: Int) {
@@ -141,8 +128,6 @@ proof fn parts_give_the_verdict(start: Progress, turns: [Turn], track: Track, in
   )
 
   cuts_start_rules(turns, track, index)
-  passes_join(start, above, branch, depth, depth)
-  passes_join(start, above + branch, turns[cut..last], depth, depth)
   passes_join(start, above + branch + turns[cut..last], tail, depth, 0)
 }
 
@@ -195,22 +180,6 @@ spec fn stand_for(
 ) -> Bool {
   turns.size == entries.size
     and every at in 0..turns.size { stands_for(turns[at], entries[at], sample, folder, numbers) }
-}
-
-proof fn turns_fit(sweep: Sweep, track: Track) {
-  require track.fits(sweep.rules.entries)
-
-  claim is_track(sweep.turns, track)
-
-  prove every at in 0..sweep.turns.size { sweep.turns[at].depth == sweep.rules.entries[at].depth }
-
-  if track.cuts.size > 1 {
-    prove outline.is_branch(
-      sweep.rules.entries,
-      track.cuts[track.cuts.size - 2],
-      track.cuts[track.cuts.size - 1],
-    )
-  }
 }
 
 spec fn is_start(now: Progress, numbers: Map<Text, Size>) -> Bool {
@@ -277,38 +246,6 @@ proof fn a_turn_matches_as_its_rule_does(
   require stands_for(turn, entries[done], sweep.sample, sweep.folder, sweep.numbers)
 
   claim is_match(now, turn) == should_match(entries, sweep.sample, matched, done)
-
-  prove (turn.depth <= now.open_depth) == every outer in 0..done {
-    if encloses(entries, outer, done) { matched[outer] }
-  }
-
-  prove (every label in turn.needs { label < now.labels.size and now.labels[label] })
-    == every test in entries[done].rule.tests {
-      if test is :has_label(label) { is_added_before(entries, matched, done, label) }
-    }
-}
-
-proof fn a_turn_keeps_agreeing(
-  now: Progress,
-  turn: Turn,
-  sweep: Sweep,
-  entries: [Entry],
-  matched: [Bool],
-  done: Int,
-) {
-  require 0 <= done < entries.size, outline.skips_no_level(entries), now.verdict is none
-  require agrees(now, entries, matched, sweep.numbers, done)
-  require stands_for(turn, entries[done], sweep.sample, sweep.folder, sweep.numbers)
-  require matched[done] == is_match(now, turn)
-
-  claim agrees(after_turn(now, turn), entries, matched, sweep.numbers, done + 1)
-
-  prove is_open(entries, done, done + 1)
-  prove every label: Text {
-    is_added_before(entries, matched, done + 1, label)
-      == (is_added_before(entries, matched, done, label)
-        or (matched[done] and entries[done].rule.labels.has(label)))
-  }
 }
 
 // The verdict is that of the first rule that matches and files or stops.
@@ -344,12 +281,8 @@ proof fn turns_follow_the_replay(
   if done == 0 { return }
   turns_follow_the_replay(start, turns, sweep, entries, matched, done - 1)
   earlier = after_turns(start, turns[..done - 1])
-  prove turns[..done][..done - 1] == turns[..done - 1]
-  prove now == after_turn(earlier, turns[done - 1])
   if earlier.verdict is not none { return }
   a_turn_matches_as_its_rule_does(earlier, turns[done - 1], sweep, entries, matched, done - 1)
-  a_turn_keeps_agreeing(earlier, turns[done - 1], sweep, entries, matched, done - 1)
-  prove (now.verdict is not none) == settles(entries, matched, done - 1)
 }
 
 proof fn arranged_turns_give_the_folder(sweep: Sweep, track: Track, cut: Int, order: Outline) {
@@ -361,10 +294,6 @@ proof fn arranged_turns_give_the_folder(sweep: Sweep, track: Track, cut: Int, or
   claim (after_turns(start, turns).verdict else (sweep.folder == inbox))
     == (route.replay(order.entries, sweep.sample).folder == sweep.folder)
 
-  prove stand_for(turns, order.entries, sweep.sample, sweep.folder, sweep.numbers)
   taken = route.replay(order.entries, sweep.sample)
   turns_follow_the_replay(start, turns, sweep, order.entries, taken.matched, turns.size)
-  prove turns[..turns.size] == turns
-  prove if taken.filed_by is some(filer) { settles(order.entries, taken.matched, filer) }
-  prove if taken.stopped_by is some(stop) { settles(order.entries, taken.matched, stop) }
 }
