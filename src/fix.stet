@@ -9,6 +9,8 @@ import ./route
 import ./sorter { Change, Proposal, Replay, is_reordering }
 import ./sweep { Sweep }
 
+part proofs/fix
+
 // `pins_in_the_way` means that some moves would do, but that each misfiles another sample.
 pub type NoFix = not_misfiled | no_move | pins_in_the_way
 
@@ -23,8 +25,7 @@ const few_kinds = 256
 // `count` samples that no order can tell apart. The sweep asks if the first stays where it is.
 type Kind { first: Size, count: Int, is_protected: Bool, sweep: Sweep }
 
-// What finds the samples that a move would refile. A sample is protected if it's in its pin's
-// folder.
+// What finds the samples that a move would refile. Those in their pins' folders are protected.
 type Watch = sweeps(List<Kind>) | batch(Batch, protected: BitSet)
 
 type Search {
@@ -70,39 +71,6 @@ spec fn has_no_fix(now: Replay, pins: Pins, index: Size, orders: [Moved]) -> Boo
   every moved in orders { not is_fix(now, pins, moved.outline, index) }
 }
 
-// Any candidate files the message in its pin's folder.
-spec fn is_promising(now: Replay, pins: Pins, index: Size, best: Candidate?) -> Bool {
-  if best is some(found) {
-    found.from < now.outline.entries.size
-      and index < now.messages.size
-      and if now.outline.slide(found.from, found.direction) returns orders {
-        orders.get(found.step) is some(moved)
-          and if reaches_pin(now, pins, moved.outline, index) returns does { does }
-      }
-  }
-}
-
-// The sweep asks where the sample at `index` ends up.
-spec fn follows(sweep: Sweep, now: Replay, index: Size) -> Bool {
-  index < now.messages.size
-    and sweep.rules == now.outline
-    and sweep.sample == now.messages[index].value
-}
-
-spec fn are_kinds(kinds: [Kind], now: Replay, pins: Pins) -> Bool {
-  every kind in kinds {
-    follows(kind.sweep, now, kind.first)
-      and kind.sweep.folder == now.routes[kind.first].folder
-      and kind.is_protected == (pins.folder_of(kind.sweep.sample) == kind.sweep.folder)
-  }
-}
-
-spec fn Search.is_for(self, now: Replay, pins: Pins, index: Size) -> Bool {
-  follows(@goal, now, index)
-    and pins.folder_of(@goal.sample) == @goal.folder
-    and if @watch is :sweeps(kinds) { are_kinds(kinds, now, pins) }
-}
-
 pub fn find(now: Replay, pins: Pins, index: Size, max_kinds: Size = few_kinds) -> Proposal {
   require index < now.messages.size
 
@@ -146,7 +114,7 @@ pub fn find(now: Replay, pins: Pins, index: Size, max_kinds: Size = few_kinds) -
   moved = now.outline.slide(chosen.from, chosen.direction)[chosen.step]
   replay = Replay.new(moved.outline, now.messages)
   if replay.misfiled(pins).any(other => not now.is_misfiled(pins, other)) {
-    panic("the batch refiled too little")
+    panic("the search refiled too little")
   }
 
   change = Change.fix(chosen.from, chosen.direction)

@@ -81,7 +81,7 @@ fn turn_of(entry: Entry, sample: Message, folder: Str, numbers: Map<Text, Size>)
   }
 }
 
-// The answer after each step of the slide along `track`.
+// Whether the sample ends up in the folder, after each step of the slide along `track`.
 pub fn Sweep.slide(self, track: Track) -> List<Bool> {
   proved require track.fits(@rules.entries)
 
