@@ -1,7 +1,9 @@
 # Notes
 
 ## Open questions about the spec
-None.
+- **Is one file with two unrelated names in a Maildir one message or two?** It's two, as a copy that
+  a mail server makes by a link would be. A move by a link to an unrelated name looks the same if it
+  stalls halfway for a whole reading, and then that message is counted twice, despite rule 16.
 
 ## Rules that must always hold
 1. A rule sees only the labels that were added before its turn.

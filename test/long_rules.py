@@ -47,7 +47,11 @@ SHAPES = {
         "News", "Bills", "Move All above Thief?",
     ),
     "labeled and then filed": (
-        numbered(999, "T{n}: if sender contains shop{n} then label s{n}", "F{n}: if label is s{n} then file S{n}")
+        numbered(
+            999,
+            "T{n}: if sender contains shop{n} then label s{n}",
+            "F{n}: if label is s{n} then file S{n}",
+        )
         + [THIEF, BILLS],
         "News", "Bills", "Move Bills above Thief?",
     ),
