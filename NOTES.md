@@ -1,32 +1,27 @@
 # Notes
 
-## Open questions about the spec
-- **Is one file with two unrelated names in a Maildir one message or two?** It's two, as a copy that
-  a mail server makes by a link would be. A move by a link to an unrelated name looks the same if it
-  stalls halfway for a whole reading, and then that message is counted twice, despite rule 16.
-
 ## Rules that must always hold
 1. A rule sees only the labels that were added before its turn.
 2. A nested rule only gets messages that passed the tests it's nested under, and nothing happens to
    a message after a rule has stopped it.
 3. A pinned message never changes folder unless I confirm that move or undo.
 4. The routes that I see are those of the order that I see.
-5. Reordering and saving never lose, repeat or reword a rule.
+5. Reordering and saving never lose, repeat or reword a rule, and never lose or repeat a comment. A
+   comment that's last under a rule is still under that rule afterwards.
 6. A rule is called unused exactly when it fires on no sample, and the rules that are blamed are
    the ones that intercepted its messages.
 7. Every message in a Maildir's `cur` and `new` becomes exactly one sample, and nothing else in it
-   does.
-8. A rule is never loaded with a mistaken opening quote as part of its text.
+   does. One that's moved about during the load is never silently missed or counted twice. Two names
+   of one file are one message if they agree as far as any colon, as they do partway through a move
+   by a link. Any other two names are two messages, even if they're of one file.
+8. A rule is never loaded with a mistaken opening quote as part of its text. That means one of the
+   six marks that README.md names, outside straight double quotes.
 9. A wrapped line in a header never hides the fields below it.
 10. An offered fix files the message in its pin's folder and misfiles no other. One is offered
     whenever there is one.
-11. Saving and loading never lose or alter a pin.
+11. Saving, loading, moving and undoing never add, lose or alter a pin.
 12. Undoing a move gives back exactly the order from before it, nesting included.
-13. An undo never adds, removes or changes a pin.
-14. A comment that's last under a rule is still under that rule after any moves and saving, and no
-    comment is lost or repeated.
-15. A line about one message is never shown while another is selected.
-16. A message that stays in a Maildir during the load is never silently missed or counted twice.
+13. A line about one message is never shown while another is selected.
 
 ## Other rules
 - Names of rules have to differ, whatever their case, and can't hold a colon.
@@ -58,7 +53,7 @@
 - Up and down never leave a shared test. A rule that's nested goes last under its new test, and one
   that's taken out goes just after its old one.
 - A pin names a folder, and covers every sample with the same sender and subject, ignoring case and
-  kind of space. `p` on any of them removes it, even if they're misfiled. No move changes a pin.
+  kind of space. `p` on any of them removes it, even if they're misfiled.
 - `w` lists Inbox and then every other folder that a rule files in, once each, alphabetically,
   whatever their case and accents.
 - A move that changes a pinned message's folder needs `y` even if that's towards its pin's folder.
@@ -101,8 +96,6 @@
 - A Maildir's `cur` and then its `new`, if it has one, are each read as a folder of messages, except
   that a file there is never more than one message, whatever `From ` lines it holds. Either may be a
   link, but not one that leads out of the Maildir.
-- In a Maildir, two names of one file are one message if they agree as far as any colon, as they do
-  partway through a move by a link. Any other two names are two messages.
 - Any other folder that gives no message, but has a subfolder that isn't hidden, is an error,
   whatever the other sources hold.
 - An empty file, an empty folder and an empty Maildir are empty mailboxes. It's an error to have no

@@ -51,8 +51,10 @@ actions can be left out. Indent a rule to nest it under the test of the one abov
   `sender contains` searches the name too.
 - The actions are `label NAME`, `file FOLDER` and `stop`. The first rule to file a message keeps it,
   and later ones still run until one stops it. A message that nothing files stays in Inbox.
-- Only straight double quotes make quoted text. A word that opens with a single or a curly quote is
-  refused, so to look for one, put it inside them, as in `"'sale'"`.
+- Only straight double quotes make quoted text. A test's text, a label or a folder that opens with
+  one of the six marks `'` `‘` `’` `“` `”` `„` is refused, so to look for one, put it inside straight
+  double quotes, as in `"'sale'"`. Other marks, such as `«` and `‚`, are ordinary letters, and so are
+  those six anywhere else.
 - A comment moves with the rule below it. But one that's indented deeper than that rule, or is
   indented at the end, stays last under the nearest rule above that's indented less. So a nested
   rule that you switch off with `#` stays under its shared test.
@@ -80,6 +82,9 @@ Pins are saved at the end of the rules file, each as its sender, subject and fol
   unescaped, as those that rely on Content-Length do.
 - A CR alone ends a line of mail only in a file whose first line ends that way. In any other file,
   lines end only in LF or CR LF, so messages with CR alone that were joined onto it are misread.
+- One file with two unrelated names in a Maildir counts as two messages. So a message is counted
+  twice if a mail program moves it by linking it to such a name, and stalls for a whole reading
+  before it removes the old one.
 - Only `q` saves. If the terminal is closed first, the changes are lost.
 - Keys and signals still wait while `f` searches. On 2,000 rules and 8 samples that's under a second
   for a rule for each shop, and about one for a chain of 2,000 labels. It can take far longer with
