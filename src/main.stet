@@ -6,24 +6,23 @@ import file_changes { Snapshot }
 import file_details
 import io
 import screen_io { ScreenIo }
-import system { FileTime }
-import tasks
+import system
 import terminal
 import unicode
 import extra/term_ui as ui
 import ./app { App }
-import ./lines
-import ./mailbox { Capacity }
-import ./message { Message }
+import ./failure { Failure }
 import ./outline { Outline }
 import ./pins { Pins }
 import ./rules_file { Layout }
 import ./sorter { Sorter }
+import ./sources
 import ./view
 
 // Nothing is written unless the user has quit, and the limits in package.stet allow only the rules.
 claim before Snapshot.replace_if_unchanged(_, _, _) { last run_on_screen returned :quit }
 
+// This covers all that main leads to, in every module.
 claim never uses files except [
   io.read,
   io.stat,
@@ -48,11 +47,6 @@ Options is cli.Cli { rules as "RULES", messages as "MESSAGES" }
 
 // How long the program has to finish after a signal such as SIGTERM.
 const time_to_stop = 5s
-
-// How many times a folder is read, if it keeps changing, before the load fails.
-const max_readings = 5
-
-type Failure { message: LogLine }
 
 // The file as it was read. `snapshot` shows whether anything else has changed it since.
 type Loaded { rules: Outline, pins: Pins, layout: Layout, snapshot: Snapshot }
@@ -112,113 +106,6 @@ fn print_rules(text: Str) {
 
 fn is_command(char: Char) -> Bool { unicode.category(char) is :control and not char.is_space() }
 
-fn load_messages(sources: [cli.File]) -> List<Message> {
-  var messages = List<Message>()
-  for source in sources {
-    messages.append(read_source(source.path()) catch io.Error(e) {
-      fail Failure { message: "can't read the messages: {e}" }
-    })
-  }
-
-  if messages.is_empty() { fail Failure { message: "there are no sample messages" } }
-  messages
-}
-
-fn read_source(path: Path) -> List<Message> {
-  if not is_folder(path) { return read_mailbox(path, :many) }
-  if is_folder("{path}/cur") {
-    folders: List<Path> = ["{path}/cur", "{path}/new"]
-    return read_while_still(path, folders, () => read_maildir(folders))
-  }
-
-  // A file that's renamed once it has been listed fails to open, so it can't be lost silently.
-  entries = read_while_still(path, [path], () => visible_entries(path))
-  var messages = List<Message>()
-  for entry in entries {
-    if entry.stat.kind is not :folder {
-      messages.append(read_mailbox("{path}/{entry.name}", :many))
-    }
-  }
-
-  // The user must have meant the mail that's further down, and its rules would be called unused.
-  if messages.is_empty() and entries.any(entry => entry.stat.kind is :folder) {
-    fail Failure {
-      message: "{path.display()} has no messages of its own, and subfolders aren't read",
-    }
-  }
-
-  messages
-}
-
-fn read_maildir(folders: [Path]) -> List<Message> {
-  var messages = List<Message>(), seen = Set<(Int, Int, Text)>()
-  for folder in folders {
-    if not is_folder(folder) { continue }
-    for entry in visible_entries(folder) {
-      // Some programs move a message by linking it, and then removing the old name. Meanwhile the
-      // file has two names, which agree as far as any colon.
-      if entry.stat.kind is not :folder
-          and seen.add((entry.stat.device, entry.stat.inode, entry.name.cut(':').0)) {
-        messages.append(read_mailbox("{folder}/{entry.name}", :one))
-      }
-    }
-  }
-
-  messages
-}
-
-// A listing can miss or repeat a file that's being moved. So what `read` returns, or fails with,
-// counts only if no name in `folders` changed while it ran.
-fn read_while_still<T: Owned, E>(source: Path, folders: [Path], read: fn() -> T fails E) -> T {
-  for _ in 0..max_readings {
-    before = folders.map(folder => state_of(folder))
-    for state in before {
-      if state is some(found) { wait_for_next_tick(found.changed) }
-    }
-
-    found = read() catch e {
-      if folders.map(folder => state_of(folder)) == before { fail e }
-      continue
-    }
-
-    if folders.map(folder => state_of(folder)) == before { return found }
-  }
-
-  fail Failure { message: "{source.display()} changed while it was read" }
-}
-
-// The time shows a move that was taken back. The names are for disks that don't keep that time.
-type FolderState { names: List<Text>, changed: FileTime }
-
-fn state_of(folder: Path) -> FolderState? {
-  if not is_folder(folder) { return none }
-  names = io.list_names(folder)
-  details = try file_details.metadata(folder, follow: true)
-  FolderState { names, changed: details.changed }
-}
-
-// Two changes within one tick of a disk's clock have the same time, so the second wouldn't show.
-fn wait_for_next_tick(changed: FileTime) {
-  tick = if changed.subsecond_nanos == 0 { 2s } else { 20ms }
-  if Clock.now() - changed.moment() < tick { _ = tasks.sleep(tick) }
-}
-
-fn is_folder(path: Path) -> Bool { io.stat(path)?.kind == :folder }
-
-fn visible_entries(folder: Path) -> List<io.Entry> {
-  io.list(folder).filter(entry => not entry.name.starts_with("."))
-}
-
-fn read_mailbox(path: Path, capacity: Capacity) -> List<Message> {
-  {
-    var reader = mailbox.Reader.new(capacity)
-    lines.each_line(io.reader(path), line => reader.add_line(line))
-    reader.finish()
-  } catch mailbox.NotMail(_) {
-    fail Failure { message: "{path.display()} isn't mail: it has no From or Subject header" }
-  }
-}
-
 // Takes over the terminal, runs the view until it ends, and then puts the terminal back.
 fn run_on_screen(edit state: App) -> ui.Ending {
   (ending, received) = terminal.full_screen(time_to_stop, screen => with ScreenIo = screen.io() {
@@ -240,7 +127,8 @@ fn run(options: Options) -> ui.Ending {
   claim if succeeds { keep_order returned _ }
 
   loaded = load_rules(options.rules.path())
-  var state = App.new(Sorter.new(loaded.rules, load_messages(options.messages), loaded.pins))
+  samples = sources.load(options.messages.map(source => source.path()))
+  var state = App.new(Sorter.new(loaded.rules, samples, loaded.pins))
   ending = run_on_screen(edit state)
   keep_order(
     options.rules.path(),

@@ -5,6 +5,7 @@ import sockets { FakeSignals }
 import system { FakeDisk, FakeEnv, FakeLog, FakeStdin, FakeStdout }
 import tasks
 import unix { FakeTerminal }
+import ./message { Message }
 import ./screen { Screen, down, escape, home }
 import ./sorter { Replay }
 
@@ -155,7 +156,7 @@ test "a folder of messages is read in order of name, without hidden files or sub
   io.save("inbox/a.eml", "Subject: one\n")
   io.save("inbox/.index", "not mail")
   io.save("inbox/old/c.eml", "Subject: three\n")
-  expect read_source("inbox").map(sample => sample.subject) == ["one", "two"]
+  expect sources.load(["inbox"]).map(sample => sample.subject) == ["one", "two"]
 }
 
 test "bad input is refused before the screen opens" {
@@ -219,11 +220,12 @@ test "a wrong command line exits with 2" {
 fn save_letter(path: Str, subject: Str) { Fs.write_file(path, "Subject: {subject}\n\nHi\n") }
 
 // Loads the rules and these sources as main does.
-fn replay_of(sources: List<Text>) -> Replay {
+fn replay_of(names: List<Text>) -> Replay {
   Env.arguments = ["rules"]
-  Env.arguments.extend(sources)
+  Env.arguments.extend(names)
   options = cli.read<Options>("mailsort")
-  Sorter.new(load_rules("rules").rules, load_messages(options.messages)).current.value
+  samples = sources.load(options.messages.map(source => source.path()))
+  Sorter.new(load_rules("rules").rules, samples).current.value
 }
 
 fn subjects_of(replay: Replay) -> List<Text> { replay.messages.map(sample => sample.subject) }
@@ -361,7 +363,7 @@ fn save_example(ending: Str) {
 // The screen that a run would open with.
 fn first_screen() -> Screen {
   loaded = load_rules("rules")
-  Screen.new(Sorter.new(loaded.rules, read_source("mail"), loaded.pins), (120, 40))
+  Screen.new(Sorter.new(loaded.rules, sources.load(["mail"]), loaded.pins), (120, 40))
 }
 
 test "a pin that covers no sample is reported and kept, and printed after Ctrl-C" {
@@ -729,13 +731,7 @@ test "two names in a Maildir are one message only if they're one file, and agree
 
 // The subjects of a source's samples but for those that come or go, or else the complaint.
 fn lasting_subjects(path: Path) -> Text {
-  samples = read_source(path) catch e {
-    return match e {
-      Failure(f) => "{f.message}"
-      io.Error(f) => "{f}"
-    }
-  }
-
+  samples = sources.load([path]) catch e { return "{e.message}" }
   samples.map(sample => sample.subject).filter(subject => subject != "Passing").sorted().join(",")
 }
 
@@ -775,7 +771,7 @@ type Padding = Int where 4050 <= it <= 4100
 
 fn samples_in(text: Str, source: Str) -> List<Message> {
   Fs.write_file("md/cur/1", text)
-  read_source(system.any_path(source))
+  sources.load([system.any_path(source)])
 }
 
 test "mail reads the same however its lines end, in any kind of source" (
