@@ -1,13 +1,12 @@
 // These tests run the real main on a fake terminal. Time is simulated, so waiting takes no time.
-import file_details
 import sim
 import sockets { FakeSignals }
 import system { FakeDisk, FakeEnv, FakeLog, FakeStdin, FakeStdout }
 import tasks
 import unix { FakeTerminal }
-import ./message { Message }
+import ./example
 import ./screen { Screen, down, escape, home }
-import ./sorter { Replay }
+import ./sources { save_letter }
 
 const news = "News: if subject contains monthly then file News\n"
 const bills = "# Keep these\nBills: if subject contains invoice then file Bills\n"
@@ -150,15 +149,6 @@ test "it says so if there's no terminal" {
   expect main() == 1 and has_logged("can't use the terminal")
 }
 
-test "a folder of messages is read in order of name, without hidden files or subfolders" {
-  io.make_folders("inbox/old")
-  io.save("inbox/b.eml", "Subject: two\n")
-  io.save("inbox/a.eml", "Subject: one\n")
-  io.save("inbox/.index", "not mail")
-  io.save("inbox/old/c.eml", "Subject: three\n")
-  expect sources.load(["inbox"]).map(sample => sample.subject) == ["one", "two"]
-}
-
 test "bad input is refused before the screen opens" {
   run_as_written()
   (name, contents, complaint) = each(
@@ -217,45 +207,6 @@ test "a wrong command line exits with 2" {
   expect main() == 2
 }
 
-fn save_letter(path: Str, subject: Str) { Fs.write_file(path, "Subject: {subject}\n\nHi\n") }
-
-// Loads the rules and these sources as main does.
-fn replay_of(names: List<Text>) -> Replay {
-  Env.arguments = ["rules"]
-  Env.arguments.extend(names)
-  options = cli.read<Options>("mailsort")
-  samples = sources.load(options.messages.map(source => source.path()))
-  Sorter.new(load_rules("rules").rules, samples).current.value
-}
-
-fn subjects_of(replay: Replay) -> List<Text> { replay.messages.map(sample => sample.subject) }
-
-test "a Maildir's samples are those of cur and then of new" {
-  io.save("rules", bills)
-  save_letter("hello", "Hello")
-  save_letter("md/cur/9:2,S", "Invoice 1")
-  save_letter("md/new/2", "Invoice 2")
-  save_letter("md/tmp/3", "Invoice 3")
-  save_letter("md/.Sent/cur/4", "Invoice 4")
-  io.save("md/dovecot-uidlist", "3 V1799000000 N3\n")
-  replay = replay_of(["hello", "md"])
-  expect subjects_of(replay) == ["Hello", "Invoice 1", "Invoice 2"] and replay.tallies[0].fired == 2
-
-  io.remove_tree("md/new")
-  expect subjects_of(replay_of(["md"])) == ["Invoice 1"]
-}
-
-test "a file in a Maildir is one message, though it's an mbox anywhere else" {
-  date = "Mon Jan  4 09:00:00 2027"
-  text = "From a@x.example {date}\nSubject: Outer\n\nFrom b@x.example {date}\nSubject: Inner\n"
-  path = each("md/cur/1", "md/new/1")
-  io.make_folders("md/cur")
-  Fs.write_file(path, text)
-  Fs.write_file("folder/1", text)
-  expect subjects_of(replay_of(["md"])) == ["Outer"]
-  expect subjects_of(replay_of([each(path, "folder")])) == ["Outer", "Inner"]
-}
-
 test "any other folder whose mail is all in subfolders is refused" {
   run_as_written()
   save_letter("hello", "Hello")
@@ -263,79 +214,14 @@ test "any other folder whose mail is all in subfolders is refused" {
   Env.arguments = ["rules", "hello", "archive"]
   Stdin.after(1s, "q")
   expect main() == 1 and has_logged(`"archive"`) and has_logged("subfolders aren't read")
-
-  save_letter("archive/2.eml", "Invoice 2")
-  expect subjects_of(replay_of(["hello", "archive"])) == ["Hello", "Invoice 2"]
 }
 
-test "empty mailboxes are an error only if there are no samples at all" {
+test "empty mailboxes are an error if there are no other samples" {
   run_as_written()
-  save_letter("hello", "Hello")
   io.save("file", "")
   for name in ["folder", "md/cur", "md/new", "md/tmp"] { Fs.folders[name] = true }
-  expect subjects_of(replay_of(["hello", "file", "folder", "md"])) == ["Hello"]
-
   Env.arguments = ["rules", "file", "folder", "md"]
   expect main() == 1 and has_logged("there are no sample messages")
-}
-
-fn complaint_about(sources: List<Text>) -> Text {
-  _ = replay_of(sources) catch Failure(e) { return "{e.message}" }
-  "accepted"
-}
-
-// A place in a source's folder. `subfolder` is the first name in its path, unless that's hidden.
-table Place      | path: Str    | subfolder: Str {
-  top            | ""           | ""
-  cur            | "cur/"       | "cur"
-  new            | "new/"       | "new"
-  tmp            | "tmp/"       | "tmp"
-  year           | "2026/"      | "2026"
-  hidden_maildir | ".Sent/cur/" | ""
-  below_year     | "2026/cur/"  | "2026"
-  below_cur      | "cur/cur/"   | "cur"
-  below_new      | "new/old/"   | "new"
-}
-
-// A letter may be named like a Maildir's folders, and `nothing` leaves just the folder.
-type Item = letter | letter_named_cur | letter_named_new | hidden_letter | empty_file | nothing
-type Tree = List<(Place, Item)> where it.size <= 8
-
-test "a folder gives exactly its messages, or is refused, however it's laid out" (tree: Tree) {
-  run_as_written()
-  save_letter("hello", "Hello")
-  Fs.folders["source"] = true
-  for (place, _) in tree { io.make_folders(system.any_path("source/{place.path}")) }
-
-  var letters = List<(Place, Text)>()
-  for number, (place, item) in tree {
-    name: Text = match item {
-      :letter_named_cur => "cur"
-      :letter_named_new => "new"
-      :hidden_letter => ".{number}"
-      :letter | :empty_file => "{number}:2,S"
-      :nothing => continue
-    }
-
-    // A letter's subject is its path.
-    path = "source/{place.path}{name}"
-    if Fs.is_folder(path) or Fs.files.has(path) { continue }
-    if item is :empty_file { Fs.write_file(path, "") } else { save_letter(path, path) }
-    if item is not :empty_file | :hidden_letter { letters.push((place, path)) }
-  }
-
-  is_maildir = tree.any(((place, _)) => place.subfolder == "cur")
-  places: List<Place> = if is_maildir { [:cur, :new] } else { [:top] }
-  expected = places.flat_map(place => {
-    letters.filter(letter => letter.0 == place).map(letter => letter.1).sorted()
-  })
-
-  if not is_maildir and expected.is_empty() and tree.any(((place, _)) => place.subfolder != "") {
-    complaint = complaint_about(each(["hello", "source"], ["source", "hello"]))
-    expect complaint.contains(`"source"`) and complaint.contains("subfolders aren't read")
-  } else {
-    expect subjects_of(replay_of(["source", "hello"])) == expected + ["Hello"]
-  }
 }
 
 test "the wrong quotes are refused, with their line" {
@@ -351,13 +237,10 @@ test "the wrong quotes are refused, with their line" {
   expect main() == 1 and has_logged("line 2") and has_logged("straight double quotes")
 }
 
-const example_rules: [u8] = embed "../example/rules.txt"
-const example_mail: [u8] = embed "../example/inbox.mbox"
-
 fn save_example(ending: Str) {
   run_as_written()
-  Fs.files["rules"] = concat([example_rules, ending])
-  Fs.files["mail"] = concat([example_mail])
+  Fs.files["rules"] = concat([example.rules, ending])
+  Fs.files["mail"] = concat([example.mail])
 }
 
 // The screen that a run would open with.
@@ -375,13 +258,13 @@ test "a pin that covers no sample is reported and kept, and printed after Ctrl-C
   expect shown.dialog_text("Report").contains(`Pinsthatcovernosample“Re:"old"news”`)
 
   new_pin = `"Cloudbox <no-reply@cloudbox.example>" "Your invoice for December" "Newsletters"`
-  both = concat([example_rules, old_pin, new_pin, "\n"])
+  both = concat([example.rules, old_pin, new_pin, "\n"])
   if each(true, false) {
     Stdin.after(1s, "pq")
     expect main() == 0 and Fs.files["rules"] == both
   } else {
     Stdin.after(1s, "p\x03")
-    expect main() == 130 and Fs.files["rules"] == concat([example_rules, old_pin])
+    expect main() == 130 and Fs.files["rules"] == concat([example.rules, old_pin])
     expect Stdout.out.ends_with(both)
   }
 }
@@ -461,11 +344,11 @@ test "a pin that no move can meet is saved, and taking it off restores the file"
 
   Stdin.after(1s, pinning(6, 4) + "fq")
   line = `"Mum <mum@home.example>" "Photos from Sunday" "Travel"`
-  expect main() == 0 and Fs.files["rules"] == concat([example_rules, "[pins]\n{line}\n"])
+  expect main() == 0 and Fs.files["rules"] == concat([example.rules, "[pins]\n{line}\n"])
   expect first_screen().lines.any(row => row.contains("Messages (8), 1 misfiled"))
 
   Stdin.after(1s, "mpq")
-  expect main() == 0 and Fs.files["rules"] == example_rules
+  expect main() == 0 and Fs.files["rules"] == example.rules
 }
 
 test "a thief is moved down if that refiles less, and one pin covers two samples" {
@@ -530,7 +413,7 @@ test "two moves are undone in turn, each showing what it refiled, and then nothi
   expect shown.press("u").contains("Nothing to undo.")
 
   Stdin.after(1s, keys + "uuq")
-  expect main() == 0 and Fs.files["rules"] == example_rules and Log.lines.is_empty()
+  expect main() == 0 and Fs.files["rules"] == example.rules and Log.lines.is_empty()
 }
 
 test "a rule that was taken out of a shared test goes back to its place there" {
@@ -586,7 +469,7 @@ test "a pin that's added after a move outlasts its undo, and is saved" {
 
   Stdin.after(1s, keys + "q")
   line = `"Mum <mum@home.example>" "Photos from Sunday" "Inbox"`
-  expect main() == 0 and Fs.files["rules"] == concat([example_rules, "[pins]\n{line}\n"])
+  expect main() == 0 and Fs.files["rules"] == concat([example.rules, "[pins]\n{line}\n"])
 }
 
 test "the next run starts with nothing to undo" {
@@ -650,60 +533,6 @@ test "the line about a move stays while its messages are visited" {
   expect shown.press(selecting(7) + "KKnn").contains("Moved Invoices. 2 messages changed folder.")
 }
 
-// What a mail program does to one of the messages that stay in a Maildir, or to another.
-type Chore =
-  | rename(letter: Letter, to: Shelf)
-  | relink(letter: Letter, to: Shelf)
-  | there_and_back(letter: Letter)
-  | deliver
-  | delete
-
-type Letter = Int where 0 <= it < 3
-type Shelf = cur | new
-type Chores = List<(Delay, Chore)> where it.size <= 6
-type Delay = Int where 0 <= it <= 3
-
-fn do_chores(chores: Chores) {
-  var places: List<Text> = ["md/cur/0:2,", "md/cur/1:2,", "md/new/2"]
-  for number, (delay, chore) in chores {
-    for _ in 0..delay { _ = tasks.sleep(0s) }
-    match chore {
-      :rename(letter, shelf) | :relink(letter, shelf) => {
-        from = system.any_path(places[letter])
-        places[letter] = "md/{shelf.name}/{letter}:2,{number}"
-        to = system.any_path(places[letter])
-        if chore is :rename(_, _) {
-          io.rename(from, to, durable: false)
-        } else {
-          file_details.make_hard_link(from, to)
-          _ = tasks.sleep(1s)
-          io.remove(from, durable: false)
-        }
-      }
-      :there_and_back(letter) => {
-        io.rename(system.any_path(places[letter]), "md/cur/away", durable: false)
-        _ = tasks.sleep(0s)
-        io.rename("md/cur/away", system.any_path(places[letter]), durable: false)
-      }
-      :deliver => {
-        save_letter("md/tmp/late", "Passing")
-        io.rename("md/tmp/late", "md/new/late{number}", durable: false)
-      }
-      :delete => io.remove("md/cur/old:2,T", durable: false)
-    }
-  }
-}
-
-test "each message that stays in a Maildir is one sample, or the load says that it changed" (
-  chores: Chores,
-) {
-  for letter, path in ["md/cur/0:2,", "md/cur/1:2,", "md/new/2"] { save_letter(path, "{letter}") }
-  save_letter("md/cur/old:2,T", "Passing")
-  (loaded, _) =
-    simulate(only: [], () => tasks.all(() => lasting_subjects("md"), () => do_chores(chores)))
-  expect loaded == "0,1,2" or (chores.size > 2 and loaded == `"md" changed while it was read`)
-}
-
 test "a Maildir that never stands still is refused, and so is any other folder" {
   run_as_written()
   save_letter("md/cur/0", "Hello")
@@ -718,94 +547,4 @@ test "a Maildir that never stands still is refused, and so is any other folder" 
   })
 
   expect code == 1 and has_logged("\"{source}\" changed while it was read")
-}
-
-test "two names in a Maildir are one message only if they're one file, and agree as far as the colon" {
-  save_letter("md/new/1", "Linked")
-  save_letter("md/cur/1:2,T", "Other")
-  file_details.make_hard_link("md/new/1", "md/cur/1:2,S")
-  expect lasting_subjects("md") == "Linked,Other"
-  file_details.make_hard_link("md/new/1", "md/cur/2:2,S")
-  expect lasting_subjects("md") == "Linked,Linked,Other"
-}
-
-// The subjects of a source's samples but for those that come or go, or else the complaint.
-fn lasting_subjects(path: Path) -> Text {
-  samples = sources.load([path]) catch e { return "{e.message}" }
-  samples.map(sample => sample.subject).filter(subject => subject != "Passing").sorted().join(",")
-}
-
-test "a mailbox whose lines end in CR alone gives the same samples and routes" {
-  save_example("")
-  before = replay_of(["mail"])
-  Fs.files["mail"] = example_mail.replace("\n", "\r")
-  expect before.messages.size == 8 and replay_of(["mail"]) == before
-}
-
-test "a message whose lines end in CR alone is read, from any kind of source" {
-  save_example("")
-  (path, source) = each(("one", "one"), ("folder/1", "folder"), ("md/cur/1", "md"))
-  Fs.write_file(path, "From: a@b.example\rSubject: Invoice\r\rHello\r")
-  replay = replay_of([source])
-  expect subjects_of(replay) == ["Invoice"] and replay.routes[0].folder == "Invoices"
-}
-
-table Ending | text: Str {
-  lf         | "\n"
-  cr_lf      | "\r\n"
-  cr         | "\r"
-}
-
-table MailLine | text: Str {
-  blank        | ""
-  envelope     | "From a@x.example Mon Jan  4 09:00:00 2027"
-  undated      | "From a"
-  sender       | "From: Ann <a@x.example>"
-  subject      | "Subject: Your"
-  wrapped      | " invoice"
-  prose        | "Pay up"
-}
-
-// A file is read in pieces, and the first is 4 KB.
-type Padding = Int where 4050 <= it <= 4100
-
-fn samples_in(text: Str, source: Str) -> List<Message> {
-  Fs.write_file("md/cur/1", text)
-  sources.load([system.any_path(source)])
-}
-
-test "mail reads the same however its lines end, in any kind of source" (
-  drawn: List<(MailLine, Ending)>,
-  padding: Padding?,
-  has_mark: Bool,
-  ends_its_last_line: Bool,
-) {
-  source = each("md", "md/cur", "md/cur/1")
-  mark = if has_mark { "\u{feff}" } else { "" }
-  lines: List<Text> = ["{mark}From {"a".repeat(padding else 1)}", "Subject: First"]
-    + drawn.map(((line, _)) => Text(line.text))
-  expected = samples_in(lines.join("\n"), source)
-  for ending in Ending.all {
-    last = if ends_its_last_line { ending.text } else { "" }
-    expect samples_in(lines.join(ending.text) + last, source) == expected
-  }
-
-  // Once the first line has ended in CR alone, the others may end in any way.
-  var mixed = "{lines[0]}\r{lines[1]}"
-  for (line, ending) in drawn {
-    mixed.add(if mixed.ends_with("\r") and ending is :lf { "\r\n" } else { ending.text })
-    mixed.add(line.text)
-  }
-
-  expect samples_in(mixed, source) == expected
-}
-
-test "a CR ends no line unless the first line ends in CR alone" {
-  (text, subject) = each(
-    ("To: me\nSubject: Your\rinvoice\n", "Your\rinvoice"),
-    ("To: me\r\nSubject: Your\rinvoice\r\n", "Your\rinvoice"),
-    // This was converted to CR LF twice.
-    ("To: me\r\r\nSubject: Your\r\r\n invoice\r\r\n\r\r\nPay up\r\r\n", "Your invoice"),
-  )
-  expect samples_in(text, "md/cur/1") == [Message.new("", subject)]
 }
