@@ -41,6 +41,9 @@ pub fn Screen.rule_rows(self) -> List<Text> {
   })
 }
 
+// The names in the list of rules, indented as they're shown, with commas between them.
+pub fn Screen.rule_names(self) -> Text { @rule_rows().map(row => row.cut('|').0).join(",") }
+
 // Each row as "pin|subject|route|folder".
 pub fn Screen.message_rows(self) -> List<Text> {
   (heading, rows) = @table("Subject")
