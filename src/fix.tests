@@ -1,5 +1,6 @@
 import ./message { Message }
 import ./rules_file
+import ./sketch { sketch_of }
 
 // Looks for a fix for the first subject, and returns the order after it. Each pin is to the folder
 // at the same position, and "" is no pin.
@@ -11,9 +12,9 @@ fn fixed(rules: [Str], subjects: [Str], folders: [Str]) -> Text {
   }
 
   fix = find(Replay.new(rules_file.parse(rules.join("\n")).0, samples), pins, 0)
-  names = fix.replay.outline.entries.map(entry => ".".repeat(entry.depth) + entry.rule.name)
+  order = sketch_of(fix.replay.outline)
   :fix(_, direction) = fix.change else panic("it's a fix")
-  "{names[fix.at]} {direction}: {names.join(" ")}"
+  "{order.words().list()[fix.at]} {direction}: {order}"
 }
 
 const a = "A: if subject contains a then file A"

@@ -1,18 +1,9 @@
 import ./rules_file
-
-// Reads a sketch such as "a .b ..c d", where each dot is a level of nesting.
-fn from_sketch(sketch: Str) -> Outline {
-  var rules = Outline.new()
-  for word in sketch.words() {
-    rules.add(Rule { name: word.trim_chars(".") }, word.count("."))
-  }
-
-  rules
-}
+import ./sketch { from_sketch, sketch_of }
 
 fn after(sketch: Str, at: Size, direction: Direction) -> Text {
   moved = from_sketch(sketch).moved(at, direction) else return "refused"
-  moved.outline.entries.map(entry => ".".repeat(entry.depth) + entry.rule.name).join(" ")
+  sketch_of(moved.outline)
 }
 
 test "up and down pass a whole neighbor, and take nested rules along" {

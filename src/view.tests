@@ -1,6 +1,7 @@
 import ./message { Message }
 import ./rules_file
 import ./screen { Screen, down, end, escape, home }
+import ./sketch { sketch_of }
 import ./sorter { Sorter }
 
 const rules = """
@@ -35,11 +36,7 @@ test "each message shows its route and its folder" {
   expect shown.contains("Last invoice Acme › Tag Inbox")
 }
 
-fn order(screen: Screen) -> Text {
-  screen.state.desk.current.outline.entries
-    .map(entry => ".".repeat(entry.depth) + entry.rule.name)
-    .join(" ")
-}
+fn order(screen: Screen) -> Text { sketch_of(screen.state.desk.current.outline) }
 
 test "a move shows each message's new route" {
   shown = screen_after(end + each("K", "\x1b[1;2A"))
