@@ -40,9 +40,9 @@ pub fn run_typing(keys: Str) -> u8 {
 pub fn has_logged(text: Str) -> Bool { Log.lines.any(line => line.contains(text)) }
 
 // The screen that a run would open with, for a test to type into without running main.
-pub fn first_screen() -> Screen {
+pub fn first_screen(mail: [Path] = ["mail"]) -> Screen {
   loaded = load_rules("rules")
-  Screen.new(Sorter.new(loaded.rules, sources.load(["mail"]), loaded.pins), (120, 40))
+  Screen.new(Sorter.new(loaded.rules, sources.load(mail), loaded.pins), (120, 40))
 }
 
 pub fn example_screen() -> Screen {

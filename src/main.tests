@@ -1,8 +1,9 @@
 // How a run starts, ends and saves, on the machine in main.fakes. Nearly all of these tests run the
 // real main. The last two on saves that go wrong call `keep_order`, so that they can disturb it.
+import file_details
 import sim
 import tasks
-import ./example { pin_line }
+import ./example { pin_line, selecting_rule }
 import ./screen { down }
 import ./sources { save_letter }
 
@@ -31,6 +32,14 @@ test "Ctrl-C isn't a success, and prints the new order without saving it" {
   run_as_written()
   expect run_typing("J\x03") == 130 and Fs.files["rules"] == concat([news, bills])
   expect Stdout.out.ends_with(bills + news)
+}
+
+test "Ctrl-C prints a new pin below the rules, and says that it wasn't saved" {
+  save_example()
+  expect run_typing("p\x03") == 130 and Fs.files["rules"] == example.rules
+  printed = concat([example.rules, "[pins]\n", pin_line(:december, "Newsletters")])
+  expect Stdout.out.ends_with(printed)
+  expect Log.lines == ["mailsort: the change of pins wasn't saved, so it's printed above"]
 }
 
 test "it says so if there's no terminal" {
@@ -123,6 +132,15 @@ test "any other folder whose mail is all in subfolders is refused" {
   expect run_typing("q") == 1 and has_logged(`"archive"`) and has_logged("subfolders aren't read")
 }
 
+test "a draft with no From or Subject in a Maildir is refused, by its name" {
+  run_as_written()
+  Fs.write_file("md/cur/1", "Subject: Hello")
+  Fs.write_file("md/cur/2", "To: a@b.example")
+  Env.arguments = ["rules", "md"]
+  expect run_typing("q") == 1 and Stdout.out.is_empty()
+  expect Log.lines == [`mailsort: "md/cur/2" isn't mail: it has no From or Subject header`]
+}
+
 test "empty mailboxes are an error if there are no other samples" {
   run_as_written()
   io.save("file", "")
@@ -167,6 +185,25 @@ test "a save keeps the file's heading, ending, indentation and line endings" {
   Fs.files["rules"] = concat(["# Top\r\n\r\nA: stop\r\n\tB: stop\r\nC: stop\r\n# End\r\n"])
   expect run_typing("Jq") == 0
   expect Fs.files["rules"] == "# Top\r\n\r\nC: stop\r\nA: stop\r\n\tB: stop\r\n# End\r\n"
+}
+
+test "a save goes through a symbolic link, which stays a link" {
+  save_example()
+  file_details.make_symlink("rules", "link")
+  Env.arguments = ["link", "mail"]
+  expect run_typing(selecting_rule(:bulk_mail) + "Kq") == 0
+  expect file_details.link_target("link") == "rules"
+  expect first_screen().rule_names().starts_with("Bulk mail,Spam,Newsletters,")
+}
+
+test "a move with nowhere to go says why, and leaves nothing to save" {
+  var shown = example_screen()
+  expect shown.press("H").contains("It isn't nested.")
+  expect shown.press("L").contains("There's no rule above it at its level to nest it under.")
+  expect shown.press(selecting_rule(:travel) + "J").contains("It's already last at its level.")
+
+  expect run_typing("HL{selecting_rule(:travel)}Jq") == 0 and Fs.files["rules"] == example.rules
+  expect Log.lines.is_empty() and not Stdout.out.contains("# Rules take their turns")
 }
 
 test "a file whose order ends up the same isn't rewritten" {

@@ -120,6 +120,34 @@ test "a pin that covers no sample is reported and kept, and printed after Ctrl-C
   }
 }
 
+test "a message that's loaded twice has one pin" {
+  save_example()
+  var shown = first_screen(["mail", "mail"])
+  expect shown.press("p").contains("Messages (16)")
+  marked = shown.message_rows().filter(row => row.starts_with("●"))
+  expect marked.size == 2 and marked.all(row => row.contains(Letter.december.subject))
+
+  Env.arguments = ["rules", "mail", "mail"]
+  expect run_typing("pq") == 0
+  expect Fs.files["rules"]
+    == concat([example.rules, "[pins]\n", pin_line(:december, "Newsletters")])
+}
+
+test "f and w each say what came of them, and the line about a declined fix stays" {
+  var shown = example_screen()
+  _ = shown.press("f")
+  expect shown.notice() == "It isn't pinned, so it isn't misfiled. Press w to say where it belongs."
+  _ = shown.press(pinning(:december, to: :invoices))
+  expect shown.notice() == "Pinned to Invoices, so it's misfiled."
+  _ = shown.press("fn")
+  expect shown.notice() == "The order is unchanged."
+  _ = shown.press(down)
+  expect shown.state.selected_message == Int(Letter.bulbs)
+  expect shown.notice() == "The order is unchanged."
+  _ = shown.press("\t" + pinning(:december, to: :newsletters))
+  expect shown.notice() == "Pinned to Newsletters."
+}
+
 test "a verdict or a pin's notice goes when another message is selected" {
   var shown = example_screen()
   verdict = "No single move files it in Travel"
