@@ -1,6 +1,9 @@
-// Finds the one move that best takes a misfiled message to its pin's folder. Sweeps say which moves
-// would, and what else each would refile. With many kinds of sample a Batch says the latter, but no
-// move is offered or ruled out on its word alone.
+// Finds the one move that best takes a misfiled message to its pin's folder. A sample that's in its
+// pin's folder now is *protected*, and a fix mustn't refile it.
+//
+// A sweep says which moves would take the message there. More sweeps say what else each would
+// refile, or a batch does if there are many kinds of sample. Batches are only tested, so no move is
+// offered or ruled out on one's word alone.
 import bitset { BitSet }
 import ./batch { Batch }
 import ./outline { Direction, Moved, Outline, Track }
@@ -14,25 +17,39 @@ part proofs/fix
 // `pins_in_the_way` means that some moves would do, but that each misfiles another sample.
 pub type NoFix = not_misfiled | no_move | pins_in_the_way
 
-// A step of a slide. The fix with the least rank is offered. That's the samples that it refiles,
-// the places that the rule goes, whether that's downward, and where the rule is now.
-data Candidate { rank: (Int, Int, Bool, Int), from: Size, direction: Direction, step: Size }
-
 // A sweep tries one sample on a whole slide, and a batch tries every sample on one order. Sweeps
 // are quicker for up to this many kinds of sample, and far quicker if there are many rules.
 const few_kinds = 256
 
-// `count` samples that no order can tell apart. The sweep asks if the first stays where it is.
-type Kind { first: Size, count: Int, is_protected: Bool, sweep: Sweep }
-
-// What finds the samples that a move would refile. Those in their pins' folders are protected.
-type Watch = sweeps(List<Kind>) | batch(Batch, protected: BitSet)
-
+// A search for a move that takes the sample at `index` to its pin's folder.
 type Search {
-  // Asks if the message reaches its pin's folder.
+  now: read Replay,
+  pins: read Pins,
+  index: Size,
+  // Asks if it gets there.
   goal: Sweep,
   watch: Watch,
 }
+  claim follows(@goal, @now, @index) and @pins.folder_of(@goal.sample) == @goal.folder
+  claim if @watch is :sweeps(kinds) { are_kinds(kinds, @now, @pins) }
+
+// What finds the samples that a move would refile.
+type Watch = sweeps(List<Kind>) | batch(Batch, protected: BitSet)
+
+// `count` samples that no order can tell apart. The sweep asks if the first stays where it is.
+type Kind { first: Size, count: Int, is_protected: Bool, sweep: Sweep }
+
+// What one step of a slide would do. `misfiles` takes the message to its pin's folder too, but
+// refiles a protected sample.
+type Effect = misses | misfiles | fixes(refiled: Int)
+
+// The fix with the least rank is offered. The fields are compared in this order.
+data Rank { refiled: Int, places: Int, is_downward: Bool, row: Int }
+
+Rank is Ordered
+
+// A step of a slide that's a fix.
+data Candidate { rank: Rank, from: Size, direction: Direction, step: Size }
 
 type Findings {
   best: Candidate? = none,
@@ -71,6 +88,7 @@ spec fn has_no_fix(now: Replay, pins: Pins, index: Size, orders: [Moved]) -> Boo
   every moved in orders { not is_fix(now, pins, moved.outline, index) }
 }
 
+// Only tests pass `max_kinds`, so that they can try a batch on a few samples.
 pub fn find(now: Replay, pins: Pins, index: Size, max_kinds: Size = few_kinds) -> Proposal {
   require index < now.messages.size
 
@@ -106,8 +124,8 @@ pub fn find(now: Replay, pins: Pins, index: Size, max_kinds: Size = few_kinds) -
       }
     }
 
-    search.try_slide(now, pins, index, now.outline.track(at, :up), edit findings)
-    search.try_slide(now, pins, index, now.outline.track(at, :down), edit findings)
+    search.try_slide(now.outline.track(at, :up), edit findings)
+    search.try_slide(now.outline.track(at, :down), edit findings)
   }
 
   chosen = findings.best else fail findings.obstacle
@@ -124,16 +142,29 @@ pub fn find(now: Replay, pins: Pins, index: Size, max_kinds: Size = few_kinds) -
 fn Search.new(now: Replay, pins: Pins, index: Size, max_kinds: Size) -> Search {
   require index < now.messages.size
 
-  claim result.is_for(now, pins, index)
+  claim result.now == now and result.pins == pins and result.index == index
 
   sample = now.messages[index].value
   wanted = pins.folder_of(sample) else panic("a misfiled sample has a pin")
   watch: Watch = match kinds_of(now, pins, max_kinds) {
     some(kinds) => :sweeps(kinds)
-    none => :batch(Batch.new(now), well_filed(now, pins))
+    none => :batch(Batch.new(now), protected_samples(now, pins))
   }
 
-  Search { goal: Sweep.new(now.outline, sample, wanted), watch }
+  Search { now, pins, index, goal: Sweep.new(now.outline, sample, wanted), watch }
+}
+
+fn is_protected(now: Replay, pins: Pins, index: Size) -> Bool {
+  pins.folder_of(now.messages[index].value) == now.routes[index].folder
+}
+
+fn protected_samples(now: Replay, pins: Pins) -> BitSet {
+  var indexes = BitSet.new()
+  for index in 0..now.messages.size {
+    if is_protected(now, pins, index) { indexes.add(index) }
+  }
+
+  indexes
 }
 
 // Returns none if there are too many.
@@ -142,14 +173,13 @@ fn kinds_of(now: Replay, pins: Pins, max_kinds: Size) -> List<Kind>? {
 
   var kinds = List<Kind>(), places = Map<(Bool, List<Bool>), Size>()
   for index, sample in now.messages {
-    folder = now.routes[index].folder
-    is_protected = pins.folder_of(sample.value) == folder
+    protected = is_protected(now, pins, index)
     passed = now.outline.entries.map(entry => route.passes_header(entry.rule.value, sample.value))
-    place = places.get_or_insert((is_protected, passed), kinds.size)
+    place = places.get_or_insert((protected, passed), kinds.size)
     if place == max_kinds { return none }
     if place == kinds.size {
-      sweep = Sweep.new(now.outline, sample.value, folder)
-      kinds.push(Kind { first: index, count: 0, is_protected, sweep })
+      sweep = Sweep.new(now.outline, sample.value, now.routes[index].folder)
+      kinds.push(Kind { first: index, count: 0, is_protected: protected, sweep })
     }
 
     kinds[place].count += 1
@@ -159,127 +189,115 @@ fn kinds_of(now: Replay, pins: Pins, max_kinds: Size) -> List<Kind>? {
 }
 
 // Tries a rule in each place that it can reach in one direction.
-fn Search.try_slide(
-  self,
-  now: Replay,
-  pins: Pins,
-  index: Size,
-  track: Track,
-  edit findings: Findings,
-) {
-  proved require @is_for(now, pins, index), track.fits(now.outline.entries)
-  proved require is_promising(now, pins, index, findings.best)
+fn Search.try_slide(self, track: Track, edit findings: Findings) {
+  proved require track.fits(@now.outline.entries)
+  proved require is_promising(@now, @pins, @index, findings.best)
 
-  claim is_promising(now, pins, index, findings.best)
+  claim is_promising(@now, @pins, @index, findings.best)
   claim if findings.best is none {
     (old findings).best is none
-      and has_no_fix(now, pins, index, now.outline.slide(track.at, track.direction))
+      and has_no_fix(@now, @pins, @index, @now.outline.slide(track.at, track.direction))
   }
 
   reached = @goal.slide(track)
   if not reached.has(true) { return }
-  costs = match @watch {
-    :sweeps(kinds) => costs_by_sweeps(kinds, now, pins, track)
-    :batch(batch, protected) => costs_by_batch(batch, protected, now, pins, track, reached)
+  effects = match @watch {
+    :sweeps(kinds) => @effects_by_sweeps(kinds, track, reached)
+    :batch(batch, protected) => @effects_by_batch(batch, protected, track, reached)
   }
 
-  for step, is_reached in reached {
-    invariant if now.outline.slide(track.at, track.direction) returns orders {
-      if findings.best is none { has_no_fix(now, pins, index, orders[..step]) }
+  for step, effect in effects {
+    invariant if @now.outline.slide(track.at, track.direction) returns orders {
+      if findings.best is none { has_no_fix(@now, @pins, @index, orders[..step]) }
     }
 
-    prove if now.outline.slide(track.at, track.direction) returns orders {
-      if reaches_pin(now, pins, orders[step].outline, index) returns does { does == is_reached }
-    }
-
-    if not is_reached { continue }
-    refiled = costs[step] else {
-      findings.obstacle = :pins_in_the_way
-      continue
-    }
-
-    rank = (refiled, step + 1, track.direction is :down, track.at)
-    if findings.best is some(rival) and rival.rank < rank { continue }
-    findings.best = Candidate { rank, from: track.at, direction: track.direction, step }
-  }
-}
-
-// How many samples each step of a slide refiles, or none if it misfiles one.
-fn costs_by_sweeps(kinds: [Kind], now: Replay, pins: Pins, track: Track) -> List<Int?> {
-  proved require are_kinds(kinds, now, pins), track.fits(now.outline.entries)
-
-  spec orders = now.outline.slide(track.at, track.direction)
-  claim result.size == track.cuts.size - 1
-  claim every step, moved in orders {
-    if result.get(step) == some(none) { not keeps_pins(now, pins, moved.outline) }
-  }
-
-  var costs = List<Int?>.filled(track.cuts.size - 1, 0)
-  for kind in kinds {
-    for step, stays in kind.sweep.slide(track) {
-      invariant every other, moved in orders {
-        if costs.get(other) == some(none) { not keeps_pins(now, pins, moved.outline) }
+    prove if @now.outline.slide(track.at, track.direction) returns orders {
+      if reaches_pin(@now, @pins, orders[step].outline, @index) returns does {
+        does == reached[step]
       }
+    }
 
-      if not stays and costs[step] is some(count) {
-        prove if kind.is_protected {
-          if breaks_pin(now, pins, orders[step].outline, kind.first) returns does { does }
+    match effect {
+      :misses => {}
+      :misfiles => findings.obstacle = :pins_in_the_way
+      :fixes(refiled) => {
+        rank = Rank {
+          refiled,
+          places: step + 1,
+          is_downward: track.direction is :down,
+          row: track.at,
         }
 
-        costs[step] = if kind.is_protected { none } else { count + kind.count }
+        if findings.best is some(rival) and rival.rank < rank { continue }
+        findings.best = Candidate { rank, from: track.at, direction: track.direction, step }
+      }
+    }
+  }
+}
+
+// The effect of each step of a slide, given the steps at which the message has `reached` its
+// folder.
+fn Search.effects_by_sweeps(self, kinds: [Kind], track: Track, reached: [Bool]) -> List<Effect> {
+  proved require are_kinds(kinds, @now, @pins), track.fits(@now.outline.entries)
+  proved require reached.size == track.cuts.size - 1
+
+  spec orders = @now.outline.slide(track.at, track.direction)
+  claim misses_unless(result, reached)
+  claim @blames_fairly(result, orders)
+
+  var effects = reached.map(is_reached => if is_reached { Effect.fixes(0) } else { Effect.misses })
+  for kind in kinds {
+    for step, stays in kind.sweep.slide(track) {
+      invariant misses_unless(effects, reached) and @blames_fairly(effects, orders)
+
+      if not stays and effects[step] is :fixes(refiled) {
+        prove if kind.is_protected {
+          if breaks_pin(@now, @pins, orders[step].outline, kind.first) returns does { does }
+        }
+
+        effects[step] = if kind.is_protected { :misfiles } else { :fixes(refiled + kind.count) }
       }
     }
   }
 
-  costs
+  effects
 }
 
-// The same, but only for the steps that are `wanted`. The others get none.
-fn costs_by_batch(
+// The same, by trying every sample on each order that takes the message to its folder.
+fn Search.effects_by_batch(
+  self,
   batch: Batch,
   protected: BitSet,
-  now: Replay,
-  pins: Pins,
   track: Track,
-  wanted: [Bool],
-) -> List<Int?> {
-  require track.at < now.outline.entries.size
+  reached: [Bool],
+) -> List<Effect> {
+  require track.at < @now.outline.entries.size
 
-  claim every step, moved in now.outline.slide(track.at, track.direction) {
-    if wanted.get(step) == true and result.get(step) == some(none) {
-      not keeps_pins(now, pins, moved.outline)
-    }
+  claim misses_unless(result, reached)
+  claim @blames_fairly(result, @now.outline.slide(track.at, track.direction))
+
+  orders = @now.outline.slide(track.at, track.direction)
+  var effects = List<Effect>()
+  for step, is_reached in reached {
+    invariant misses_unless(effects, reached[..step]) and @blames_fairly(effects, orders)
+
+    effects.push(
+      if is_reached { @try_order(batch, protected, orders[step].outline) } else { :misses }
+    )
   }
 
-  orders = now.outline.slide(track.at, track.direction)
-  var costs = List<Int?>.filled(orders.size, none)
-  for step, moved in orders {
-    invariant every done in 0..step {
-      if wanted.get(done) == true and costs.get(done) == some(none) {
-        not keeps_pins(now, pins, orders[done].outline)
-      }
-    }
-
-    if not wanted[step] { continue }
-    refiled = batch.refiled(moved.outline.entries)
-    if first_shared(refiled, protected) is some(other) {
-      if not breaks_pin(now, pins, moved.outline, other) { panic("the batch refiled too much") }
-    } else {
-      costs[step] = refiled.count()
-    }
-  }
-
-  costs
+  effects
 }
 
-// The samples that are in their pins' folders.
-fn well_filed(now: Replay, pins: Pins) -> BitSet {
-  var indexes = BitSet.new()
-  for index, sample in now.messages {
-    if pins.folder_of(sample.value) == now.routes[index].folder { indexes.add(index) }
-  }
+// `order` takes the message to its folder.
+fn Search.try_order(self, batch: Batch, protected: BitSet, order: Outline) -> Effect {
+  claim result is not :misses
+  claim if result is :misfiles { not keeps_pins(@now, @pins, order) }
 
-  indexes
+  refiled = batch.refiled(order.entries)
+  other = first_shared(refiled, protected) else return :fixes(refiled.count())
+  if not breaks_pin(@now, @pins, order, other) { panic("the batch refiled too much") }
+  :misfiles
 }
 
 fn first_shared(a: BitSet, b: BitSet) -> Size? {

@@ -28,8 +28,15 @@ spec fn are_kinds(kinds: [Kind], now: Replay, pins: Pins) -> Bool {
   }
 }
 
-spec fn Search.is_for(self, now: Replay, pins: Pins, index: Size) -> Bool {
-  follows(@goal, now, index)
-    and pins.folder_of(@goal.sample) == @goal.folder
-    and if @watch is :sweeps(kinds) { are_kinds(kinds, now, pins) }
+// There's an effect for each step, and it's a miss just where the message doesn't reach its folder.
+spec fn misses_unless(effects: [Effect], reached: [Bool]) -> Bool {
+  effects.size == reached.size
+    and every step, effect in effects { (effect is :misses) == not reached[step] }
+}
+
+// Each step that's said to misfile a sample does.
+spec fn Search.blames_fairly(self, effects: [Effect], orders: [Moved]) -> Bool {
+  every step, moved in orders {
+    if effects.get(step) is some(:misfiles) { not keeps_pins(@now, @pins, moved.outline) }
+  }
 }
