@@ -6,11 +6,12 @@
 // offered or ruled out on one's word alone.
 import bitset { BitSet }
 import ./batch { Batch }
-import ./outline { Direction, Moved, Outline, Track }
+import ./outline { Direction, Outline, Placement }
 import ./pins { Pins }
 import ./route
 import ./sorter { Change, Proposal, Replay, is_reordering }
 import ./sweep { Sweep }
+import ./track { Track }
 
 part proofs/fix
 
@@ -84,7 +85,7 @@ spec fn is_fix(now: Replay, pins: Pins, order: Outline, index: Size) -> Bool {
     and keeps_pins(now, pins, order)
 }
 
-spec fn has_no_fix(now: Replay, pins: Pins, index: Size, orders: [Moved]) -> Bool {
+spec fn has_no_fix(now: Replay, pins: Pins, index: Size, orders: [Placement]) -> Bool {
   every moved in orders { not is_fix(now, pins, moved.outline, index) }
 }
 
@@ -124,8 +125,8 @@ pub fn find(now: Replay, pins: Pins, index: Size, max_kinds: Size = few_kinds) -
       }
     }
 
-    search.try_slide(now.outline.track(at, :up), edit findings)
-    search.try_slide(now.outline.track(at, :down), edit findings)
+    search.try_slide(Track.new(now.outline, at, :up), edit findings)
+    search.try_slide(Track.new(now.outline, at, :down), edit findings)
   }
 
   chosen = findings.best else fail findings.obstacle

@@ -3,7 +3,7 @@
 import ./fix
 import ./late_labels { LateLabel }
 import ./message { Message }
-import ./outline { Direction, Moved, Outline, rules_in }
+import ./outline { Direction, Outline, Placement, rules_in }
 import ./pins { Pins, key_of }
 import ./report { Tally }
 import ./route { Route }
@@ -87,7 +87,7 @@ pub type Sorter {
   pub readonly pending: Proposal? = none,
   // For each move that hasn't been undone, oldest first, the order before it and where its rule
   // was. The routes are far larger, so an undo works them out again.
-  pub readonly history: List<Frozen<Moved>> = [],
+  pub readonly history: List<Frozen<Placement>> = [],
 }
   claim is_reordering(@previous.value, @current.value)
   claim if @pending is some(proposal) { is_reordering(proposal.replay.value, @current.value) }
@@ -262,7 +262,7 @@ pub fn Sorter.undo(edit self) -> Outcome {
 }
 
 // Adopts the order at once, unless that would refile a pinned message.
-fn Sorter.propose(edit self, take moved: Moved, change: Change) -> Outcome {
+fn Sorter.propose(edit self, take moved: Placement, change: Change) -> Outcome {
   proved require has_same_rules(moved.outline, @current.outline)
   proved require if change is :undo { @would_restore(moved.outline, moved.at) }
 
@@ -317,7 +317,7 @@ pub fn Sorter.confirm(edit self) -> Outcome {
   @previous = replace(edit @current, proposal.replay)
   match proposal.change {
     :step(from) | :fix(from, _) => {
-      @history.push(Frozen.of(Moved { outline: @previous.outline, at: from }))
+      @history.push(Frozen.of(Placement { outline: @previous.outline, at: from }))
       :moved(proposal.at)
     }
     :undo => {

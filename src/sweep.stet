@@ -1,9 +1,10 @@
 // Finds where one sample ends up for every place that a rule can slide to, in about one pass over
 // the rules. Passing one more neighbor seldom makes a difference, and then the rest isn't replayed.
 import ./message { Message }
-import ./outline { Entry, Outline, Track, encloses }
+import ./outline { Entry, Outline, encloses }
 import ./route { inbox, is_added_before, should_match }
 import ./rule { Test }
+import ./track { Track, a_track_follows_the_slide }
 
 part proofs/sweep
 
@@ -94,7 +95,7 @@ pub fn Sweep.slide(self, track: Track) -> List<Bool> {
     arranged_turns_give_the_folder(self, track, track.cuts[track.cut_after(step)], moved.outline)
   }
 
-  proof outline.a_track_follows_the_slide(@rules, track)
+  proof a_track_follows_the_slide(@rules, track)
   verdicts = verdicts_at_cuts(@turns, track, Progress { labels: List.filled(@numbers.size, false) })
   otherwise = @folder == inbox
   List.filled_by(track.cuts.size - 1, step => verdicts[track.cut_after(step)] else otherwise)

@@ -35,7 +35,7 @@ spec fn misses_unless(effects: [Effect], reached: [Bool]) -> Bool {
 }
 
 // Each step that's said to misfile a sample does.
-spec fn Search.blames_fairly(self, effects: [Effect], orders: [Moved]) -> Bool {
+spec fn Search.blames_fairly(self, effects: [Effect], orders: [Placement]) -> Bool {
   every step, moved in orders {
     if effects.get(step) is some(:misfiles) { not keeps_pins(@now, @pins, moved.outline) }
   }
