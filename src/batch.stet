@@ -1,5 +1,6 @@
 // Works out which samples another order would refile, for 64 of them at a time. That's quick enough
-// to try every move, which replaying each sample isn't.
+// to try every move, which replaying each sample isn't. It's a shortcut for route, and unlike a
+// sweep it's only tested to agree.
 import bitset { BitSet }
 import ./outline { Entry }
 import ./route { inbox }

@@ -200,7 +200,7 @@ fn Search.try_slide(self, track: Track, edit findings: Findings) {
       and has_no_fix(@now, @pins, @index, @now.outline.slide(track.at, track.direction))
   }
 
-  reached = @goal.slide(track)
+  reached = @goal.along(track)
   if not reached.has(true) { return }
   effects = match @watch {
     :sweeps(kinds) => @effects_by_sweeps(kinds, track, reached)
@@ -248,7 +248,7 @@ fn Search.effects_by_sweeps(self, kinds: [Kind], track: Track, reached: [Bool]) 
 
   var effects = reached.map(is_reached => if is_reached { Effect.fixes(0) } else { Effect.misses })
   for kind in kinds {
-    for step, stays in kind.sweep.slide(track) {
+    for step, stays in kind.sweep.along(track) {
       invariant misses_unless(effects, reached) and @blames_fairly(effects, orders)
 
       if not stays and effects[step] is :fixes(refiled) {

@@ -1,4 +1,5 @@
-// Replays one message through the rules.
+// Replays one message through the rules. This defines what an order does, and it's what the screen
+// shows. sweep and batch are shortcuts for the search for a fix, and sweep.stet compares the three.
 import ./message { Message }
 import ./outline { Entry, encloses }
 import ./rule { Rule, Test }

@@ -1,5 +1,11 @@
 // Finds where one sample ends up for every place that a rule can slide to, in about one pass over
 // the rules. Passing one more neighbor seldom makes a difference, and then the rest isn't replayed.
+//
+// Three modules run the rules, because a search for a fix has too many orders to replay each one:
+// - route is the definition. It takes one sample through one order, and records all that happens.
+// - sweep takes one sample through every order of a slide, and only asks if it ends in one folder.
+//   `Sweep.along` is proved to agree with route.
+// - batch takes every sample through one order, for when there are too many to sweep.
 import ./message { Message }
 import ./outline { Entry, Outline, encloses }
 import ./route { inbox, is_added_before, should_match }
@@ -8,8 +14,8 @@ import ./track { Track, a_track_follows_the_slide }
 
 part proofs/sweep
 
-// A rule, as it acts on the sample. Labels are known by number.
-type Turn {
+// One rule, cut down to what it does with this sample. Labels are known by number.
+type Stage {
   depth: Size,
   // Whether the sample passes its tests of the sender and the subject.
   passes: Bool,
@@ -33,16 +39,16 @@ pub type Sweep {
   pub readonly sample: Message,
   pub readonly folder: Text,
   numbers: Map<Text, Size>,
-  turns: List<Turn>,
+  stages: List<Stage>,
 }
-  claim is_numbering(@numbers) and stand_for(@turns, @rules.entries, @sample, @folder, @numbers)
+  claim is_numbering(@numbers) and stand_for(@stages, @rules.entries, @sample, @folder, @numbers)
 
 pub fn Sweep.new(rules: Outline, sample: Message, folder: Str) -> Sweep {
   claim result.rules == rules and result.sample == sample and result.folder == folder
 
   numbers = number_labels(rules.entries)
-  turns = rules.entries.map(entry => turn_of(entry, sample, folder, numbers))
-  Sweep { rules, sample, folder, numbers, turns }
+  stages = rules.entries.map(entry => stage_of(entry, sample, folder, numbers))
+  Sweep { rules, sample, folder, numbers, stages }
 }
 
 // A label that no rule tests makes no difference, so it gets no number.
@@ -59,7 +65,7 @@ fn number_labels(entries: [Entry]) -> Map<Text, Size> {
   numbers
 }
 
-fn turn_of(entry: Entry, sample: Message, folder: Str, numbers: Map<Text, Size>) -> Turn {
+fn stage_of(entry: Entry, sample: Message, folder: Str, numbers: Map<Text, Size>) -> Stage {
   proved require is_numbering(numbers)
 
   claim stands_for(result, entry, sample, folder, numbers)
@@ -73,7 +79,7 @@ fn turn_of(entry: Entry, sample: Message, folder: Str, numbers: Map<Text, Size>)
   }
 
   settles = rule.folder is not none or rule.stops
-  Turn {
+  Stage {
     depth: entry.depth,
     passes: route.passes_header(rule, sample),
     needs,
@@ -83,7 +89,7 @@ fn turn_of(entry: Entry, sample: Message, folder: Str, numbers: Map<Text, Size>)
 }
 
 // Whether the sample ends up in the folder, after each step of the slide along `track`.
-pub fn Sweep.slide(self, track: Track) -> List<Bool> {
+pub fn Sweep.along(self, track: Track) -> List<Bool> {
   proved require track.fits(@rules.entries)
 
   // It's what a replay of each order would say.
@@ -92,27 +98,29 @@ pub fn Sweep.slide(self, track: Track) -> List<Bool> {
   claim every step, moved in @rules.slide(track.at, track.direction) {
     result[step] == (route.replay(moved.outline.entries, @sample).folder == @folder)
   } by {
-    arranged_turns_give_the_folder(self, track, track.cuts[track.cut_after(step)], moved.outline)
+    arranged_stages_give_the_folder(self, track, track.cuts[track.cut_after(step)], moved.outline)
   }
 
   proof a_track_follows_the_slide(@rules, track)
-  verdicts = verdicts_at_cuts(@turns, track, Progress { labels: List.filled(@numbers.size, false) })
+  verdicts =
+    verdicts_at_cuts(@stages, track, Progress { labels: List.filled(@numbers.size, false) })
   otherwise = @folder == inbox
   List.filled_by(track.cuts.size - 1, step => verdicts[track.cut_after(step)] else otherwise)
 }
 
-fn verdicts_at_cuts(turns: [Turn], track: Track, start: Progress) -> List<Bool?> {
-  proved require is_track(turns, track)
+// The verdict with the sliding rules at each cut, found by taking them down a neighbor at a time.
+fn verdicts_at_cuts(stages: [Stage], track: Track, start: Progress) -> List<Bool?> {
+  proved require is_track(stages, track)
 
   claim result.size == track.cuts.size
   claim every index, cut in track.cuts {
-    result[index] == after_turns(start, track.arranged(turns, cut)).verdict
+    result[index] == after_stages(start, track.arranged(stages, cut)).verdict
   }
 
-  branch = turns[track.at..track.end]
+  branch = stages[track.at..track.end]
   depth = branch[0].depth
   (first, last) = (track.cuts[0], track.cuts[track.cuts.size - 1])
-  (head, tail) = (turns[..min(first, track.at)], turns[max(last, track.end)..])
+  (head, tail) = (stages[..min(first, track.at)], stages[max(last, track.end)..])
 
   // The progress just before and just after the sliding rules, if they're at the present cut.
   var before = copy start
@@ -120,27 +128,27 @@ fn verdicts_at_cuts(turns: [Turn], track: Track, start: Progress) -> List<Bool?>
   var after = copy before
   after.pass(branch, depth)
 
-  var verdict = after.finish(turns[first..last], tail, depth)
+  var verdict = after.finish(stages[first..last], tail, depth)
   var verdicts: List<Bool?> = [verdict]
-  proof parts_give_the_verdict(start, turns, track, 0)
+  proof parts_give_the_verdict(start, stages, track, 0)
   for next in 1..track.cuts.size {
     invariant verdicts.size == next
-    invariant before == after_passing(start, head + turns[first..track.cuts[next - 1]], depth)
+    invariant before == after_passing(start, head + stages[first..track.cuts[next - 1]], depth)
 
     // This is what lets a verdict stand when the rules trade places with no effect on `after`.
     invariant after == after_passing(before, branch, depth)
-    invariant verdict == last_verdict(after, turns[track.cuts[next - 1]..last], tail, depth)
+    invariant verdict == last_verdict(after, stages[track.cuts[next - 1]..last], tail, depth)
 
     (previous, cut) = (track.cuts[next - 1], track.cuts[next])
-    neighbor = turns[previous..cut]
-    proof cuts_start_rules(turns, track, next)
-    proof passes_join(start, head + turns[first..previous], neighbor, depth, depth)
-    proof passes_join(after, neighbor, turns[cut..last], depth, depth)
+    neighbor = stages[previous..cut]
+    proof cuts_start_rules(stages, track, next)
+    proof passes_join(start, head + stages[first..previous], neighbor, depth, depth)
+    proof passes_join(after, neighbor, stages[cut..last], depth, depth)
     if not trade_places(edit before, edit after, branch, neighbor) {
-      verdict = after.finish(turns[cut..last], tail, depth)
+      verdict = after.finish(stages[cut..last], tail, depth)
     }
 
-    proof parts_give_the_verdict(start, turns, track, next)
+    proof parts_give_the_verdict(start, stages, track, next)
     verdicts.push(verdict)
   }
 
@@ -151,11 +159,11 @@ fn verdicts_at_cuts(turns: [Turn], track: Track, start: Progress) -> List<Bool?>
 fn trade_places(
   edit before: Progress,
   edit after: Progress,
-  branch: [Turn],
-  neighbor: [Turn],
+  branch: [Stage],
+  neighbor: [Stage],
 ) -> Bool {
   proved require branch.size > 0
-  proved require is_branch(branch, branch[0].depth), is_branch(neighbor, branch[0].depth)
+  proved require has_one_root(branch, branch[0].depth), has_one_root(neighbor, branch[0].depth)
   proved require before.open_depth <= branch[0].depth
   proved require after == after_passing(before, branch, branch[0].depth)
 
@@ -179,48 +187,48 @@ fn trade_places(
   is_same
 }
 
-fn Progress.matches(self, turn: Turn) -> Bool {
-  claim result == is_match(self, turn)
+fn Progress.matches(self, stage: Stage) -> Bool {
+  claim result == is_match(self, stage)
 
   @verdict is none
-    and turn.depth <= @open_depth
-    and turn.passes
-    and turn.needs.all(label => @labels[label])
+    and stage.depth <= @open_depth
+    and stage.passes
+    and stage.needs.all(label => @labels[label])
 }
 
-// Takes these turns, and gets ready for a rule that's no deeper than `next_depth`.
-fn Progress.pass(edit self, turns: [Turn], next_depth: Size) {
-  claim self == after_passing(old self, turns, next_depth)
+// Goes through these stages, and gets ready for a rule that's no deeper than `next_depth`.
+fn Progress.pass(edit self, stages: [Stage], next_depth: Size) {
+  claim self == after_passing(old self, stages, next_depth)
 
-  for done, turn in turns {
-    invariant self == after_turns(old self, turns[..done])
+  for done, stage in stages {
+    invariant self == after_stages(old self, stages[..done])
 
     if @verdict is not none {
-      proof a_verdict_is_final(old self, turns, done)
+      proof a_verdict_is_final(old self, stages, done)
       break
     }
 
-    @take_turn(turn)
+    @pass_one(stage)
   }
 
   @open_depth = min(@open_depth, next_depth)
 }
 
-fn Progress.take_turn(edit self, turn: Turn) {
+fn Progress.pass_one(edit self, stage: Stage) {
   proved require @verdict is none
 
-  claim self == after_turn(old self, turn)
+  claim self == after_stage(old self, stage)
 
-  if @matches(turn) {
-    for label in turn.adds { @labels[label] = true }
-    (@open_depth, @verdict) = (turn.depth + 1, turn.verdict)
+  if @matches(stage) {
+    for label in stage.adds { @labels[label] = true }
+    (@open_depth, @verdict) = (stage.depth + 1, stage.verdict)
   } else {
-    @open_depth = min(@open_depth, turn.depth)
+    @open_depth = min(@open_depth, stage.depth)
   }
 }
 
-// The verdict once `passed` and then `tail` have had their turns.
-fn Progress.finish(self, passed: [Turn], tail: [Turn], depth: Size) -> Bool? {
+// The verdict after going through `passed` and then `tail`.
+fn Progress.finish(self, passed: [Stage], tail: [Stage], depth: Size) -> Bool? {
   claim result == last_verdict(self, passed, tail, depth)
 
   var ahead = copy self

@@ -1,78 +1,78 @@
-// What a run of turns does, why it can be taken in parts, and why it agrees with a replay.
+// What a run of stages does, why it can be taken in parts, and why it agrees with a replay.
 part of sweep
 
-spec fn is_match(now: Progress, turn: Turn) -> Bool {
+spec fn is_match(now: Progress, stage: Stage) -> Bool {
   now.verdict is none
-    and turn.depth <= now.open_depth
-    and turn.passes
-    and every label in turn.needs { label < now.labels.size and now.labels[label] }
+    and stage.depth <= now.open_depth
+    and stage.passes
+    and every label in stage.needs { label < now.labels.size and now.labels[label] }
 }
 
-spec fn after_turn(now: Progress, turn: Turn) -> Progress {
+spec fn after_stage(now: Progress, stage: Stage) -> Progress {
   if now.verdict is not none { return now }
-  if not is_match(now, turn) { return leveled(now, turn.depth) }
-  labels = range_list(0, now.labels.size).map(label => now.labels[label] or turn.adds.has(label))
-  Progress { labels, open_depth: turn.depth + 1, verdict: turn.verdict }
+  if not is_match(now, stage) { return leveled(now, stage.depth) }
+  labels = range_list(0, now.labels.size).map(label => now.labels[label] or stage.adds.has(label))
+  Progress { labels, open_depth: stage.depth + 1, verdict: stage.verdict }
 }
 
-spec fn after_turns(now: Progress, turns: [Turn]) -> Progress {
-  last = turns.last() else return now
-  after_turn(after_turns(now, turns[..turns.size - 1]), last)
+spec fn after_stages(now: Progress, stages: [Stage]) -> Progress {
+  last = stages.last() else return now
+  after_stage(after_stages(now, stages[..stages.size - 1]), last)
 }
 
 spec fn leveled(now: Progress, depth: Size) -> Progress {
   Progress { ..now, open_depth: min(now.open_depth, depth) }
 }
 
-spec fn after_passing(now: Progress, turns: [Turn], depth: Size) -> Progress {
-  leveled(after_turns(now, turns), depth)
+spec fn after_passing(now: Progress, stages: [Stage], depth: Size) -> Progress {
+  leveled(after_stages(now, stages), depth)
 }
 
-spec fn last_verdict(now: Progress, passed: [Turn], tail: [Turn], depth: Size) -> Bool? {
-  after_turns(after_passing(now, passed, depth), tail).verdict
+spec fn last_verdict(now: Progress, passed: [Stage], tail: [Stage], depth: Size) -> Bool? {
+  after_stages(after_passing(now, passed, depth), tail).verdict
 }
 
-// `turns` is one rule at `depth`, and all that are nested under it.
-spec fn is_branch(turns: [Turn], depth: Int) -> Bool {
-  turns.size > 0
-    and turns[0].depth == depth
-    and every inner in 1..turns.size { turns[inner].depth > depth }
+// `stages` is one rule at `depth`, and all that are nested under it.
+spec fn has_one_root(stages: [Stage], depth: Int) -> Bool {
+  stages.size > 0
+    and stages[0].depth == depth
+    and every inner in 1..stages.size { stages[inner].depth > depth }
 }
 
-spec fn starts_within(turns: [Turn], depth: Int) -> Bool {
-  turns.size == 0 or turns[0].depth <= depth
+spec fn starts_within(stages: [Stage], depth: Int) -> Bool {
+  stages.size == 0 or stages[0].depth <= depth
 }
 
-spec fn is_track(turns: [Turn], track: Track) -> Bool {
-  if not (track.at < track.end <= turns.size and track.cuts.size > 0) { return false }
-  (first, last, depth) = (track.cuts[0], track.cuts[track.cuts.size - 1], turns[track.at].depth)
-  is_branch(turns[track.at..track.end], depth)
-    and (every cut in track.cuts { first <= cut <= last <= turns.size })
-    and last <= turns.size
+spec fn is_track(stages: [Stage], track: Track) -> Bool {
+  if not (track.at < track.end <= stages.size and track.cuts.size > 0) { return false }
+  (first, last, depth) = (track.cuts[0], track.cuts[track.cuts.size - 1], stages[track.at].depth)
+  has_one_root(stages[track.at..track.end], depth)
+    and (every cut in track.cuts { first <= cut <= last <= stages.size })
+    and last <= stages.size
     and (every next in 1..track.cuts.size {
-      track.cuts[next - 1] < track.cuts[next] <= turns.size
-        and is_branch(turns[track.cuts[next - 1]..track.cuts[next]], depth)
+      track.cuts[next - 1] < track.cuts[next] <= stages.size
+        and has_one_root(stages[track.cuts[next - 1]..track.cuts[next]], depth)
     })
-    and starts_within(turns[max(last, track.end)..], depth)
+    and starts_within(stages[max(last, track.end)..], depth)
 }
 
-proof fn a_verdict_is_final(now: Progress, turns: [Turn], done: Int) {
-  require 0 <= done <= turns.size
+proof fn a_verdict_is_final(now: Progress, stages: [Stage], done: Int) {
+  require 0 <= done <= stages.size
 
-  claim if after_turns(now, turns[..done]).verdict is not none {
-    after_turns(now, turns) == after_turns(now, turns[..done])
+  claim if after_stages(now, stages[..done]).verdict is not none {
+    after_stages(now, stages) == after_stages(now, stages[..done])
   }
 
-  decreases turns.size
+  decreases stages.size
 
-  if done == turns.size { return }
-  a_verdict_is_final(now, turns[..turns.size - 1], done)
+  if done == stages.size { return }
+  a_verdict_is_final(now, stages[..stages.size - 1], done)
 }
 
-proof fn a_miss_changes_nothing(now: Progress, branch: [Turn], depth: Size) {
-  require is_branch(branch, depth), now.open_depth <= depth
+proof fn a_miss_changes_nothing(now: Progress, branch: [Stage], depth: Size) {
+  require has_one_root(branch, depth), now.open_depth <= depth
 
-  claim if not is_match(now, branch[0]) { after_turns(now, branch) == now }
+  claim if not is_match(now, branch[0]) { after_stages(now, branch) == now }
   decreases branch.size
 
   if branch.size > 1 {
@@ -80,55 +80,55 @@ proof fn a_miss_changes_nothing(now: Progress, branch: [Turn], depth: Size) {
   }
 }
 
-proof fn turns_join(now: Progress, upper: [Turn], lower: [Turn]) {
-  claim after_turns(now, upper + lower) == after_turns(after_turns(now, upper), lower)
+proof fn stages_join(now: Progress, upper: [Stage], lower: [Stage]) {
+  claim after_stages(now, upper + lower) == after_stages(after_stages(now, upper), lower)
   decreases lower.size
 
   if lower.size == 0 { return }
-  turns_join(now, upper, lower[..lower.size - 1])
+  stages_join(now, upper, lower[..lower.size - 1])
 }
 
-proof fn passes_join(now: Progress, upper: [Turn], lower: [Turn], depth: Size, next_depth: Size) {
+proof fn passes_join(now: Progress, upper: [Stage], lower: [Stage], depth: Size, next_depth: Size) {
   require starts_within(lower, depth), next_depth <= depth
 
   claim after_passing(after_passing(now, upper, depth), lower, next_depth)
     == after_passing(now, upper + lower, next_depth)
 
-  middle = after_turns(now, upper)
+  middle = after_stages(now, upper)
   if lower.size == 0 { return }
   if middle.verdict is not none {
     a_verdict_is_final(middle, lower, 0)
   } else {
-    turns_join(middle, lower[..1], lower[1..])
-    turns_join(leveled(middle, depth), lower[..1], lower[1..])
+    stages_join(middle, lower[..1], lower[1..])
+    stages_join(leveled(middle, depth), lower[..1], lower[1..])
   }
 }
 
-proof fn cuts_start_rules(turns: [Turn], track: Track, index: Int) {
-  require is_track(turns, track), 0 <= index < track.cuts.size
+proof fn cuts_start_rules(stages: [Stage], track: Track, index: Int) {
+  require is_track(stages, track), 0 <= index < track.cuts.size
 
   claim starts_within(
-    turns[track.cuts[index]..track.cuts[track.cuts.size - 1]],
-    turns[track.at].depth,
+    stages[track.cuts[index]..track.cuts[track.cuts.size - 1]],
+    stages[track.at].depth,
   )
 }
 
-proof fn parts_give_the_verdict(start: Progress, turns: [Turn], track: Track, index: Int) {
-  require is_track(turns, track), 0 <= index < track.cuts.size
+proof fn parts_give_the_verdict(start: Progress, stages: [Stage], track: Track, index: Int) {
+  require is_track(stages, track), 0 <= index < track.cuts.size
 
   spec (first, cut, last) = (track.cuts[0], track.cuts[index], track.cuts[track.cuts.size - 1])
-  spec above = turns[..min(first, track.at)] + turns[first..cut]
-  spec (branch, tail) = (turns[track.at..track.end], turns[max(last, track.end)..])
-  spec depth = turns[track.at].depth
-  claim after_turns(start, track.arranged(turns, cut)).verdict == last_verdict(
+  spec above = stages[..min(first, track.at)] + stages[first..cut]
+  spec (branch, tail) = (stages[track.at..track.end], stages[max(last, track.end)..])
+  spec depth = stages[track.at].depth
+  claim after_stages(start, track.arranged(stages, cut)).verdict == last_verdict(
     after_passing(after_passing(start, above, depth), branch, depth),
-    turns[cut..last],
+    stages[cut..last],
     tail,
     depth,
   )
 
-  cuts_start_rules(turns, track, index)
-  passes_join(start, above + branch + turns[cut..last], tail, depth, 0)
+  cuts_start_rules(stages, track, index)
+  passes_join(start, above + branch + stages[cut..last], tail, depth, 0)
 }
 
 // Each label has its own number, and they count from 0.
@@ -149,37 +149,37 @@ spec fn are_needs(needs: [Size], tests: [Test], numbers: Map<Text, Size>) -> Boo
 }
 
 spec fn stands_for(
-  turn: Turn,
+  stage: Stage,
   entry: Entry,
   sample: Message,
   folder: Text,
   numbers: Map<Text, Size>,
 ) -> Bool {
-  turn.depth == entry.depth
-    and turn.passes == (every test in entry.rule.tests {
+  stage.depth == entry.depth
+    and stage.passes == (every test in entry.rule.tests {
       test is :has_label(_) or route.passes(test, sample, Set())
     })
-    and are_needs(turn.needs, entry.rule.tests, numbers)
-    and (every label, number in numbers { turn.adds.has(number) == entry.rule.labels.has(label) })
+    and are_needs(stage.needs, entry.rule.tests, numbers)
+    and (every label, number in numbers { stage.adds.has(number) == entry.rule.labels.has(label) })
     and match entry.rule.folder {
-      some(chosen) => turn.verdict == (chosen == folder)
+      some(chosen) => stage.verdict == (chosen == folder)
       none => if entry.rule.stops {
-        turn.verdict == (folder == inbox)
+        stage.verdict == (folder == inbox)
       } else {
-        turn.verdict is none
+        stage.verdict is none
       }
     }
 }
 
 spec fn stand_for(
-  turns: [Turn],
+  stages: [Stage],
   entries: [Entry],
   sample: Message,
   folder: Text,
   numbers: Map<Text, Size>,
 ) -> Bool {
-  turns.size == entries.size
-    and every at in 0..turns.size { stands_for(turns[at], entries[at], sample, folder, numbers) }
+  stages.size == entries.size
+    and every at in 0..stages.size { stands_for(stages[at], entries[at], sample, folder, numbers) }
 }
 
 spec fn is_start(now: Progress, numbers: Map<Text, Size>) -> Bool {
@@ -233,9 +233,9 @@ spec fn settles(entries: [Entry], matched: [Bool], at: Int) -> Bool {
     and (entries[at].rule.folder is not none or entries[at].rule.stops)
 }
 
-proof fn a_turn_matches_as_its_rule_does(
+proof fn a_stage_matches_as_its_rule_does(
   now: Progress,
-  turn: Turn,
+  stage: Stage,
   sweep: Sweep,
   entries: [Entry],
   matched: [Bool],
@@ -243,15 +243,15 @@ proof fn a_turn_matches_as_its_rule_does(
 ) {
   require 0 <= done < entries.size, outline.skips_no_level(entries), now.verdict is none
   require agrees(now, entries, matched, sweep.numbers, done)
-  require stands_for(turn, entries[done], sweep.sample, sweep.folder, sweep.numbers)
+  require stands_for(stage, entries[done], sweep.sample, sweep.folder, sweep.numbers)
 
-  claim is_match(now, turn) == should_match(entries, sweep.sample, matched, done)
+  claim is_match(now, stage) == should_match(entries, sweep.sample, matched, done)
 }
 
 // The verdict is that of the first rule that matches and files or stops.
-proof fn turns_follow_the_replay(
+proof fn stages_follow_the_replay(
   start: Progress,
-  turns: [Turn],
+  stages: [Stage],
   sweep: Sweep,
   entries: [Entry],
   matched: [Bool],
@@ -259,19 +259,19 @@ proof fn turns_follow_the_replay(
 ) {
   require is_start(start, sweep.numbers), 0 <= done <= entries.size
   require outline.skips_no_level(entries), matched.size == entries.size
-  require stand_for(turns, entries, sweep.sample, sweep.folder, sweep.numbers)
+  require stand_for(stages, entries, sweep.sample, sweep.folder, sweep.numbers)
   require every at in 0..entries.size {
     matched[at] == should_match(entries, sweep.sample, matched, at)
   }
 
-  spec now = after_turns(start, turns[..done])
+  spec now = after_stages(start, stages[..done])
   claim if now.verdict is none {
     agrees(now, entries, matched, sweep.numbers, done)
       and every at in 0..done { not settles(entries, matched, at) }
   } else {
     any first in 0..done {
       settles(entries, matched, first)
-        and now.verdict == turns[first].verdict
+        and now.verdict == stages[first].verdict
         and every at in 0..first { not settles(entries, matched, at) }
     }
   }
@@ -279,21 +279,21 @@ proof fn turns_follow_the_replay(
   decreases done
 
   if done == 0 { return }
-  turns_follow_the_replay(start, turns, sweep, entries, matched, done - 1)
-  earlier = after_turns(start, turns[..done - 1])
+  stages_follow_the_replay(start, stages, sweep, entries, matched, done - 1)
+  earlier = after_stages(start, stages[..done - 1])
   if earlier.verdict is not none { return }
-  a_turn_matches_as_its_rule_does(earlier, turns[done - 1], sweep, entries, matched, done - 1)
+  a_stage_matches_as_its_rule_does(earlier, stages[done - 1], sweep, entries, matched, done - 1)
 }
 
-proof fn arranged_turns_give_the_folder(sweep: Sweep, track: Track, cut: Int, order: Outline) {
+proof fn arranged_stages_give_the_folder(sweep: Sweep, track: Track, cut: Int, order: Outline) {
   require track.fits(sweep.rules.entries), track.cuts.has(cut)
   require order.entries == track.arranged(sweep.rules.entries, cut)
 
   spec start = Progress { labels: List.filled(sweep.numbers.size, false) }
-  spec turns = track.arranged(sweep.turns, cut)
-  claim (after_turns(start, turns).verdict else (sweep.folder == inbox))
+  spec stages = track.arranged(sweep.stages, cut)
+  claim (after_stages(start, stages).verdict else (sweep.folder == inbox))
     == (route.replay(order.entries, sweep.sample).folder == sweep.folder)
 
   taken = route.replay(order.entries, sweep.sample)
-  turns_follow_the_replay(start, turns, sweep, order.entries, taken.matched, turns.size)
+  stages_follow_the_replay(start, stages, sweep, order.entries, taken.matched, stages.size)
 }
