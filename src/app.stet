@@ -1,7 +1,8 @@
 // The state of the interface, and what the user can do to it.
+import ./explain
 import ./fix { NoFix }
 import ./outline { Direction }
-import ./sorter { Outcome, Sorter }
+import ./sorter { Outcome, Sorter, refiled }
 
 pub type Pane = rules | messages
 
@@ -12,7 +13,7 @@ pub type Popup = details | report | help
 pub data Notice { text: Text = "", about: Size? = none }
 
 pub type App {
-  pub desk: Sorter,
+  pub sorter: Sorter,
   pub pane: Pane = :rules,
   pub selected_rule: Size = 0,
   pub readonly selected_message: Size = 0,
@@ -24,7 +25,7 @@ pub type App {
   // A line about one message is never shown while another is selected.
   claim if @notice.about is some(index) { index == @selected_message }
 
-pub fn App.new(take desk: Sorter) -> App { App { desk } }
+pub fn App.new(take sorter: Sorter) -> App { App { sorter } }
 
 pub fn App.select_message(edit self, index: Size) {
   if @notice.about is some(other) and other != index { @notice = Notice {} }
@@ -43,22 +44,23 @@ table dead_end(direction: Direction) -> Str {
 }
 
 pub fn App.move_rule(edit self, direction: Direction) {
-  outcome = @desk.move(@selected_rule, direction)
+  outcome = @sorter.move(@selected_rule, direction)
   @follow(outcome, dead_end(direction))
 }
 
 pub fn App.undo_move(edit self) {
-  outcome = @desk.undo()
+  outcome = @sorter.undo()
   @follow(outcome, "Nothing to undo.")
 }
 
-pub fn App.confirm_move(edit self) {
-  outcome = @desk.confirm()
+// These two answer the question about a move, a fix or an undo.
+pub fn App.confirm_change(edit self) {
+  outcome = @sorter.confirm()
   @follow(outcome, "No move is waiting.")
 }
 
-pub fn App.cancel_move(edit self) {
-  @desk.cancel()
+pub fn App.decline_change(edit self) {
+  @sorter.cancel()
   @say("The order is unchanged.")
 }
 
@@ -74,20 +76,20 @@ fn App.follow(edit self, outcome: Outcome, refusal: Str) {
 
 fn App.announce(edit self, deed: Str, at: Size) {
   @selected_rule = at
-  name = @desk.current.outline.entries[at].rule.name
+  name = @sorter.current.outline.entries[at].rule.name
   count = @refiled().size
-  effect = if count == 0 { "No message" } else { count.with_noun("message", "messages") }
+  effect = if count == 0 { "No message" } else { explain.message_count(count) }
   @say("{deed} {name}. {effect} changed folder.")
 }
 
-fn App.refiled(self) -> List<Size> { sorter.refiled(@desk.previous.value, @desk.current.value) }
+fn App.refiled(self) -> List<Size> { refiled(@sorter.previous.value, @sorter.current.value) }
 
 pub fn App.select_next_refiled(edit self) {
   @select_next(@refiled(), "No message has just changed folder.")
 }
 
 pub fn App.select_next_misfiled(edit self) {
-  @select_next(@desk.misfiled(), "No message is misfiled.")
+  @select_next(@sorter.misfiled(), "No message is misfiled.")
 }
 
 // Selects the next of these messages, going around at the end.
@@ -99,26 +101,26 @@ fn App.select_next(edit self, indexes: [Size], refusal: Str) {
 }
 
 pub fn App.toggle_pin(edit self) {
-  @desk.toggle_pin(@selected_message)
-  if not @desk.is_pinned(@selected_message) { return @say_of_message("Unpinned.") }
-  folder = @desk.current.routes[@selected_message].folder
+  @sorter.toggle_pin(@selected_message)
+  if not @sorter.is_pinned(@selected_message) { return @say_of_message("Unpinned.") }
+  folder = @sorter.current.routes[@selected_message].folder
   @say_of_message("Pinned. You'll be asked before it leaves {folder}.")
 }
 
 pub fn App.pin_to(edit self, folder: Str) {
-  @desk.pin(@selected_message, folder)
+  @sorter.pin(@selected_message, folder)
   @selected_folder = none
-  effect = if @desk.is_misfiled(@selected_message) { ", so it's misfiled" } else { "" }
+  effect = if @sorter.is_misfiled(@selected_message) { ", so it's misfiled" } else { "" }
   @say_of_message("Pinned to {folder}{effect}.")
 }
 
 pub fn App.offer_fix(edit self) {
   @say("")
-  @desk.offer_fix(@selected_message) catch reason { @say_of_message(@excuse(reason)) }
+  @sorter.offer_fix(@selected_message) catch reason { @say_of_message(@excuse(reason)) }
 }
 
 fn App.excuse(self, reason: NoFix) -> Text {
-  folder = @desk.pinned_to(@selected_message)
+  folder = @sorter.pinned_to(@selected_message)
     else return "It isn't pinned, so it isn't misfiled. Press w to say where it belongs."
   match reason {
     :not_misfiled => "It isn't misfiled: it's already in {folder}."

@@ -11,7 +11,9 @@ pub data Line { text: Text, tone: Tone = :plain }
 
 fn name(replay: Replay, turn: Size) -> Str { replay.outline.entries[turn].rule.name }
 
-fn messages(count: Int) -> Text { count.with_noun("message", "messages") }
+pub fn message_count(count: Int) -> Text { count.with_noun("message", "messages") }
+
+pub fn pinned_count(count: Int) -> Text { count.with_noun("pinned message", "pinned messages") }
 
 pub fn title(sample: Message) -> Text { subject_title(sample.subject) }
 
@@ -154,7 +156,7 @@ pub fn about_rule(replay: Replay, turn: Size) -> List<Line> {
     if tally.is_unused() {
       Line { text: "Unused on these samples", tone: :warning }
     } else {
-      Line { text: "Fires on {tally.fired} of {messages(replay.routes.size)}" }
+      Line { text: "Fires on {tally.fired} of {message_count(replay.routes.size)}" }
     }
   )
 
@@ -179,7 +181,7 @@ fn about_misses(replay: Replay, turn: Size) -> List<Line> {
 
   for late, count in replay.late[turn] {
     adder = name(replay, late.added_by)
-    text = "Label {late.label} comes later, from {adder}: {messages(count)}"
+    text = "Label {late.label} comes later, from {adder}: {message_count(count)}"
     lines.push(Line { text, tone: :theft })
   }
 

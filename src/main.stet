@@ -133,8 +133,8 @@ fn run(options: Options) -> ui.Ending {
   keep_order(
     options.rules.path(),
     loaded,
-    state.desk.current.outline,
-    state.desk.pins.value,
+    state.sorter.current.outline,
+    state.sorter.pins.value,
     ending,
   )
   ending

@@ -162,9 +162,9 @@ fn start(drafts: [Draft], mail: [Sample] = samples) -> Sorter {
   Sorter.new(rules_file.parse(written(drafts)).0, messages)
 }
 
-fn tree_of(desk: Sorter, drafts: [Draft]) -> List<Node> {
+fn tree_of(sorter: Sorter, drafts: [Draft]) -> List<Node> {
   var tree = List<Node>()
-  for entry in desk.current.outline.entries {
+  for entry in sorter.current.outline.entries {
     number = entry.rule.name.to_int() else panic("the rules are named by number")
     add_node(edit tree, Node { name: entry.rule.name, draft: drafts[number] }, entry.depth)
   }
@@ -172,16 +172,17 @@ fn tree_of(desk: Sorter, drafts: [Draft]) -> List<Node> {
   tree
 }
 
-fn expect_agreement(desk: Sorter, drafts: [Draft]) {
-  entries = desk.current.outline.entries
+fn expect_agreement(sorter: Sorter, drafts: [Draft]) {
+  entries = sorter.current.outline.entries
   var fired = List<Text>(), thefts = Set<(Text, Text, Int)>(), late = Map<Late, Int>()
-  for index, fate in fates(tree_of(desk, drafts)) {
-    expect desk.current.routes[index].folder == fate.folder
+  for index, fate in fates(tree_of(sorter, drafts)) {
+    expect sorter.current.routes[index].folder == fate.folder
     fired.extend(fate.fired)
     for (thief, victim) in fate.thefts { _ = thefts.add((thief, victim, index)) }
     for each in fate.late { late.increment(each) }
 
-    told = explain.about_message(desk.current.value, desk.pins.value, index).map(line => line.text)
+    told =
+      explain.about_message(sorter.current.value, sorter.pins.value, index).map(line => line.text)
     expect told.filter(line => line.contains("comes later")).sorted()
       == fate.late
         .map(((rule, label, by)) => "✗ {rule}: label {label} comes later, from {by}")
@@ -189,25 +190,25 @@ fn expect_agreement(desk: Sorter, drafts: [Draft]) {
   }
 
   var reported = Set<(Text, Text, Int)>(), reported_late = Map<Late, Int>()
-  for turn, tally in desk.current.tallies {
+  for turn, tally in sorter.current.tallies {
     name = entries[turn].rule.name
     expect tally.fired == fired.count(each => each == name)
     for thief, indexes in tally.stolen_by {
       for index in indexes { expect reported.add((entries[thief].rule.name, name, index)) }
     }
 
-    for found, count in desk.current.late[turn] {
+    for found, count in sorter.current.late[turn] {
       reported_late[(name, found.label, entries[found.added_by].rule.name)] = count
     }
   }
 
   expect reported == thefts
   expect reported_late == late
-  expect_report(desk, tree_of(desk, drafts))
+  expect_report(sorter, tree_of(sorter, drafts))
 }
 
 // The report and each rule's details name the unused rules, the thieves and the right messages.
-fn expect_report(desk: Sorter, tree: [Node]) {
+fn expect_report(sorter: Sorter, tree: [Node]) {
   all = fates(tree)
   names = indented_names(tree).map(name => Text(name.trim()))
   var unused = List<Text>(), thefts = List<Text>()
@@ -223,12 +224,12 @@ fn expect_report(desk: Sorter, tree: [Node]) {
 
     is_unused = not all.any(fate => fate.fired.has(victim))
     if is_unused { unused.append([victim] + blamed.map(line => "  {line}")) }
-    details = explain.about_rule(desk.current.value, turn).map(line => line.text)
+    details = explain.about_rule(sorter.current.value, turn).map(line => line.text)
     expect details.has("Unused on these samples") == is_unused
     expect details.filter(line => line.starts_with("Intercepted")) == blamed
   }
 
-  lines = explain.about_all(desk.current.value, desk.pins.value).map(line => line.text)
+  lines = explain.about_all(sorter.current.value, sorter.pins.value).map(line => line.text)
   expect lines.filter(line => names.has(line) or line.starts_with("  Intercepted")) == unused
   expect lines.filter(line => line.contains("steals from")) == thefts
 }
@@ -239,22 +240,22 @@ test "folders, counts, thefts and late labels agree with the model after any mov
   steps: List<Step>,
 ) {
   drafts = trimmed(first, others)
-  var desk = start(drafts)
-  expect_agreement(desk, drafts)
+  var sorter = start(drafts)
+  expect_agreement(sorter, drafts)
 
   for step in steps.first_items(27) {
     match step {
-      :pin(choice) => desk.toggle_pin(Int(choice) % samples.size)
-      :move(choice, direction) => _ = desk.move(Int(choice) % drafts.size, direction)
+      :pin(choice) => sorter.toggle_pin(Int(choice) % samples.size)
+      :move(choice, direction) => _ = sorter.move(Int(choice) % drafts.size, direction)
       :move_and_confirm(choice, direction) => {
-        if desk.move(Int(choice) % drafts.size, direction) is :needs_confirmation {
-          _ = desk.confirm()
+        if sorter.move(Int(choice) % drafts.size, direction) is :needs_confirmation {
+          _ = sorter.confirm()
         }
       }
-      :undo(agrees) => if desk.undo() is :needs_confirmation and agrees { _ = desk.confirm() }
+      :undo(agrees) => if sorter.undo() is :needs_confirmation and agrees { _ = sorter.confirm() }
     }
 
-    expect_agreement(desk, drafts)
+    expect_agreement(sorter, drafts)
   }
 }
 
@@ -421,7 +422,7 @@ fn Expected.try_order(self, edit shown: Screen, keys: Str, proposed: [Node], agr
 // The focus stays in the list of rules between steps.
 fn expect_screens(drafts: [Draft], pins: [Bool; 4], steps: [Step]) {
   var shown = Screen.new(start(drafts), (160, 36))
-  tree = tree_of(shown.state.desk, drafts)
+  tree = tree_of(shown.state.sorter, drafts)
   var expected = Expected { tree, before_move: tree }
   first_pins = [u8(0), 1, 2, 3].filter(index => pins[index]).map(index => Step.pin(index))
   for step in first_pins + steps {
@@ -494,12 +495,12 @@ test "a batch refiles the samples that the model does, after any moves" (
 
   // The samples fill more than two words of a set, and each kind ends at a different place.
   kinds = List.filled_by(150, index => index % (4 - index / 40))
-  var desk = start(drafts, kinds.map(kind => samples[kind]))
-  (batch, before) = (Batch.new(desk.current.value), fates(tree_of(desk, drafts)))
+  var sorter = start(drafts, kinds.map(kind => samples[kind]))
+  (batch, before) = (Batch.new(sorter.current.value), fates(tree_of(sorter, drafts)))
   for (choice, direction) in moves.first_items(8) {
-    _ = desk.move(Int(choice) % drafts.size, direction)
-    after = fates(tree_of(desk, drafts))
-    refiled = batch.refiled(desk.current.outline.entries)
+    _ = sorter.move(Int(choice) % drafts.size, direction)
+    after = fates(tree_of(sorter, drafts))
+    refiled = batch.refiled(sorter.current.outline.entries)
     expect List.filled_by(kinds.size, index => refiled.has(index))
       == kinds.map(kind => after[kind].folder != before[kind].folder)
   }
@@ -537,41 +538,41 @@ fn best_fix(tree: [Node], kinds: [Int], pins: Map<Int, Text>, target: Int) -> Te
 
 // Pins the first message to each folder in turn, and those in `held` to where they are.
 fn expect_best_fixes(drafts: [Draft], kinds: [Int], held: [Bool; 4]) {
-  var desk = start(drafts, kinds.map(kind => samples[kind])), pins = Map<Int, Text>()
-  tree = tree_of(desk, drafts)
+  var sorter = start(drafts, kinds.map(kind => samples[kind])), pins = Map<Int, Text>()
+  tree = tree_of(sorter, drafts)
   for index, kind in kinds {
     if not held[kind] { continue }
     pins[kind] = fates(tree)[kind].folder
-    desk.pin(index, pins[kind])
+    sorter.pin(index, pins[kind])
   }
 
   for folder in ["Inbox", "red", "blue"] {
     pins[kinds[0]] = folder
-    desk.pin(0, folder)
+    sorter.pin(0, folder)
     best = best_fix(tree, kinds, pins, kinds[0])
 
     // The first search uses sweeps, and the second a batch.
-    expect offered_fix(desk, drafts, max_kinds: 8) == best
-    expect offered_fix(desk, drafts, max_kinds: 0) == best
-    expect_one_undo_of_a_fix(desk)
+    expect offered_fix(sorter, drafts, max_kinds: 8) == best
+    expect offered_fix(sorter, drafts, max_kinds: 0) == best
+    expect_one_undo_of_a_fix(sorter)
   }
 }
 
 fn expect_one_undo_of_a_fix(before: Sorter) {
-  var desk = copy before
-  desk.offer_fix(0) catch _ { return }  // Whether there's a fix is compared above.
-  :moved(at) = desk.confirm() else panic("a fix was offered")
-  moved = desk.current.outline.entries[at].rule
+  var sorter = copy before
+  sorter.offer_fix(0) catch _ { return }  // Whether there's a fix is compared above.
+  :moved(at) = sorter.confirm() else panic("a fix was offered")
+  moved = sorter.current.outline.entries[at].rule
 
   // The fix refiled a pinned message, so its undo does too.
-  expect desk.undo() is :needs_confirmation
-  expect desk.confirm() is :undone(back) and desk.current.outline.entries[back].rule == moved
-  expect desk.current == before.current and desk.pins == before.pins
-  expect desk.undo() is :nowhere_to_go
+  expect sorter.undo() is :needs_confirmation
+  expect sorter.confirm() is :undone(back) and sorter.current.outline.entries[back].rule == moved
+  expect sorter.current == before.current and sorter.pins == before.pins
+  expect sorter.undo() is :nowhere_to_go
 }
 
-fn offered_fix(desk: Sorter, drafts: [Draft], max_kinds: Size) -> Text {
-  found = fix.find(desk.current.value, desk.pins.value, 0, max_kinds) catch e { return "{e}" }
+fn offered_fix(sorter: Sorter, drafts: [Draft], max_kinds: Size) -> Text {
+  found = fix.find(sorter.current.value, sorter.pins.value, 0, max_kinds) catch e { return "{e}" }
   order = Sorter.new(found.replay.outline, [])
   name = found.replay.outline.entries[found.at].rule.name
   :fix(_, direction) = found.change else panic("a fix has a direction")

@@ -23,7 +23,7 @@ test "the example's invoice is pinned where it belongs, and fixed" {
 
   after = shown.press("fy")
   expect after.contains("Moved Invoices. 2 messages changed folder.")
-  expect not after.contains("misfiled") and shown.state.desk.pending is none
+  expect not after.contains("misfiled") and shown.state.sorter.pending is none
   expect shown.rule_names().starts_with("Spam,Bulk mail,Invoices,Newsletters,")
   expect shown.state.selected_rule == 2
   for letter in [Letter.invoice_20417, Letter.december, Letter.invoice_20417] {

@@ -11,8 +11,8 @@ pub const escape = "\x1b"
 
 pub data Screen { state: App, session: ui.Session, lines: List<Text> = [] }
 
-pub fn Screen.new(take desk: Sorter, size: (Int, Int) = (100, 30)) -> Screen {
-  var screen = Screen { state: App.new(desk), session: ui.Session.new(size) }
+pub fn Screen.new(take sorter: Sorter, size: (Int, Int) = (100, 30)) -> Screen {
+  var screen = Screen { state: App.new(sorter), session: ui.Session.new(size) }
   _ = screen.press("")
   screen
 }

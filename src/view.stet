@@ -61,21 +61,21 @@ table MoveKey | direction: Direction | letter: Char | arrow: tui.Key {
 pub fn show(edit state: App) {
   // No key but y changes the folder of a pinned message.
   claim if not ui.is_pressed(key: :char('y')) returned true {
-    keeps_pinned(old state.desk, state.desk)
+    keeps_pinned(old state.sorter, state.sorter)
   }
 
   // No key but p, or Enter in the list that w opens, changes a pin, so no other can take away that
   // protection.
-  claim state.desk.pins == (old state).desk.pins
+  claim state.sorter.pins == (old state).sorter.pins
     or ui.is_pressed(key: :char('p')) returned true
     or (ui.is_pressed(key: :enter) returned true
       and ((old state).selected_folder is not none or ui.is_pressed(key: :char('w')) returned true))
 
   // No key loses, repeats or changes a rule or a sample.
-  claim is_reordering(state.desk.current.value, (old state).desk.current.value)
+  claim is_reordering(state.sorter.current.value, (old state).sorter.current.value)
 
   // No key loses the way back to the order that was loaded.
-  claim state.desk.first_order() == (old state).desk.first_order()
+  claim state.sorter.first_order() == (old state).sorter.first_order()
 
   ui.row(height: :fill, () => {
     rule_list(edit state)
@@ -88,7 +88,7 @@ pub fn show(edit state: App) {
   ui.label(state.notice.text, style: Style { bold: true })
   ui.label("K/J move  L/H nest  Tab switch  p pin  r report  ? help  q save and quit", style: muted)
   handle_keys(edit state)
-  if state.desk.pending is some(proposal) { confirmation(edit state, proposal) }
+  if state.sorter.pending is some(proposal) { confirmation(edit state, proposal) }
   if state.selected_folder is some(row) { folder_list(edit state, row) }
   if state.popup is some(popup) { show_popup(edit state, popup) }
 }
@@ -127,12 +127,12 @@ fn confirmation(edit state: App, proposal: Proposal) {
   if proposal.change is :fix(_, direction) {
     side = if direction is :up { "above" } else { "below" }
     passed = rules.entries[rules.last_passed(proposal.at, direction)].rule.name
-    refiled = sorter.refiled(state.desk.current.value, proposal.replay.value)
-    count = refiled.size.with_noun("message", "messages")
+    refiled = sorter.refiled(state.sorter.current.value, proposal.replay.value)
+    count = explain.message_count(refiled.size)
     ask(edit state, proposal, "Fix", "Move {name} {side} {passed}?\nIt refiles {count}:", refiled)
   } else {
-    at_stake = state.desk.pins_at_stake()
-    pinned = at_stake.size.with_noun("pinned message", "pinned messages")
+    at_stake = state.sorter.pins_at_stake()
+    pinned = explain.pinned_count(at_stake.size)
     deed = if proposal.change is :undo { "Undoing the move of" } else { "Moving" }
     ask(edit state, proposal, "Refile {pinned}?", "{deed} {name} would change:", at_stake)
   }
@@ -148,15 +148,15 @@ fn ask(edit state: App, proposal: Proposal, title: Str, question: Str, listed: [
 
     verb = if proposal.change is :undo { "undo" } else { "move" }
     ui.label("y {verb} it  n keep the order", style: muted)
-    if ui.is_pressed(:char('y')) { state.confirm_move() }
-    if ui.is_pressed(:char('n')) or ui.is_pressed(:escape) { state.cancel_move() }
+    if ui.is_pressed(:char('y')) { state.confirm_change() }
+    if ui.is_pressed(:char('n')) or ui.is_pressed(:escape) { state.decline_change() }
   })
 }
 
 // What the proposed move would do to one message.
 fn refiling(state: App, proposal: Proposal, index: Size) {
-  was = state.desk.current.routes[index].folder
-  pin: Text = if state.desk.pinned_to(index) is some(folder) {
+  was = state.sorter.current.routes[index].folder
+  pin: Text = if state.sorter.pinned_to(index) is some(folder) {
     "  (pinned to {folder})"
   } else {
     ""
@@ -170,9 +170,9 @@ fn refiling(state: App, proposal: Proposal, index: Size) {
 }
 
 fn folder_list(edit state: App, selected: Size) {
-  folders = pins.folders(state.desk.current.outline)
+  folders = pins.folders(state.sorter.current.outline)
   ui.dialog("folders", "Where does it belong?", width: :percent(80), gap: 1, () => {
-    ui.label(explain.title(state.desk.current.messages[state.selected_message].value))
+    ui.label(explain.title(state.sorter.current.messages[state.selected_message].value))
     row = ui.list(
       "folders",
       folders.size,
@@ -189,9 +189,10 @@ fn folder_list(edit state: App, selected: Size) {
 
 fn details(state: App) -> List<Line> {
   match state.pane {
-    :rules => explain.about_rule(state.desk.current.value, state.selected_rule)
-    :messages =>
-      explain.about_message(state.desk.current.value, state.desk.pins.value, state.selected_message)
+    :rules => explain.about_rule(state.sorter.current.value, state.selected_rule)
+    :messages => explain.about_message(
+      state.sorter.current.value, state.sorter.pins.value, state.selected_message,
+    )
   }
 }
 
@@ -208,7 +209,7 @@ fn show_line(line: Line) { ui.text(line.text, style: style_of(line.tone)) }
 fn show_popup(edit state: App, popup: Popup) {
   (title, lines) = match popup {
     :details => ("Details", details(state))
-    :report => ("Report", explain.about_all(state.desk.current.value, state.desk.pins.value))
+    :report => ("Report", explain.about_all(state.sorter.current.value, state.sorter.pins.value))
     :help => ("Keys", help.map(text => Line { text }))
   }
 
@@ -223,7 +224,7 @@ fn show_popup(edit state: App, popup: Popup) {
 
 fn rule_list(edit state: App) {
   ui.panel("Rules", width: :fill, () => {
-    count = state.desk.current.outline.entries.size
+    count = state.sorter.current.outline.entries.size
     state.selected_rule = ui.table_list(
       "rules",
       rule_columns,
@@ -235,7 +236,7 @@ fn rule_list(edit state: App) {
 }
 
 fn rule_cell(state: App, turn: Size, column: Size) {
-  replay = state.desk.current.value
+  replay = state.sorter.current.value
   entry = replay.outline.entries[turn]
   tally = replay.tallies[turn]
   match column {
@@ -252,8 +253,8 @@ fn count_cell(count: Size) {
 }
 
 fn message_list(edit state: App) {
-  count = state.desk.current.messages.size
-  misfiled = state.desk.misfiled().size
+  count = state.sorter.current.messages.size
+  misfiled = state.sorter.misfiled().size
   trouble: Text = if misfiled == 0 { "" } else { ", {misfiled} misfiled" }
   ui.panel("Messages ({count}){trouble}", height: :fill, () => {
     selected = ui.table_list(
@@ -268,11 +269,11 @@ fn message_list(edit state: App) {
 }
 
 fn message_cell(state: App, index: Size, column: Size) {
-  replay = state.desk.current.value
-  before = state.desk.previous.value
+  replay = state.sorter.current.value
+  before = state.sorter.previous.value
   match column {
-    0 if state.desk.is_misfiled(index) => ui.label("✗", style: warning)
-    0 => ui.label(if state.desk.is_pinned(index) { "●" } else { "" })
+    0 if state.sorter.is_misfiled(index) => ui.label("✗", style: warning)
+    0 => ui.label(if state.sorter.is_pinned(index) { "●" } else { "" })
     1 => ui.label(explain.title(replay.messages[index].value))
     2 => {
       path = explain.short_route(replay, index)

@@ -36,7 +36,7 @@ test "each message shows its route and its folder" {
   expect shown.contains("Last invoice Acme › Tag Inbox")
 }
 
-fn order(screen: Screen) -> Text { sketch_of(screen.state.desk.current.outline) }
+fn order(screen: Screen) -> Text { sketch_of(screen.state.sorter.current.outline) }
 
 test "a move shows each message's new route" {
   shown = screen_after(end + each("K", "\x1b[1;2A"))
@@ -138,7 +138,7 @@ test "w pins the selected message to the chosen folder, from either list, in pla
   var shown = screen.press("{down}\r")
   expect shown.contains("Messages (3), 1 misfiled") and not shown.contains("Where")
   expect screen.message_rows().map(row => row.starts_with("✗")) == [false, false, true]
-  expect screen.state.desk.pinned_to(2) == "Bills" and screen.state.popup is none
+  expect screen.state.sorter.pinned_to(2) == "Bills" and screen.state.popup is none
 
   shown = screen.press("w\r")
   expect shown.contains("● Last invoice") and not shown.contains("misfiled")
@@ -147,8 +147,9 @@ test "w pins the selected message to the chosen folder, from either list, in pla
 test "Esc closes the list of folders, and leaves the pins as they were" {
   var screen = start()
   _ = screen.press(each("", "p"))
-  before = screen.state.desk.pins
-  expect not screen.press("w{down}{escape}").contains("Where") and screen.state.desk.pins == before
+  before = screen.state.sorter.pins
+  expect not screen.press("w{down}{escape}").contains("Where")
+    and screen.state.sorter.pins == before
 }
 
 test "a move towards a pin's folder needs a y too, and the question shows that folder" {
@@ -193,7 +194,7 @@ test "an undo that refiles a pinned message asks first, even towards its pin's f
   shown = screen.press("uy")
   expect shown.contains("Undid the move of Tag. 1 message changed folder.")
   expect shown.contains("{mark} Last invoice Acme › Tag Inbox ← Bills")
-  expect screen.state.desk.pinned_to(2) == pin and screen.state.selected_rule == 3
+  expect screen.state.sorter.pinned_to(2) == pin and screen.state.selected_rule == 3
   expect screen.press("u").contains("Nothing to undo.") and order(screen) == "News Acme .Bills Tag"
 }
 
@@ -257,13 +258,13 @@ test "no keys break the screen at any size, or refile a pinned message without a
   for choice in choices.first_items(30) {
     events = screen.session.active_events()
     event = events[choice % events.size]
-    before = screen.state.desk
+    before = screen.state.sorter
     screen.session.send_event(event)
     _ = screen.press("")
     for index in 0..before.current.messages.size {
       if not before.is_pinned(index) { continue }
       expect event is :key(:char('y'), _)
-        or screen.state.desk.current.routes[index].folder == before.current.routes[index].folder
+        or screen.state.sorter.current.routes[index].folder == before.current.routes[index].folder
     }
   }
 }
@@ -303,7 +304,7 @@ test "a line about a message goes once another is selected, and a line about a m
   _ = screen.press("\t")
   for (command, jumps) in rounds.first_items(6) {
     _ = screen.press(command.keys)
-    is_asking = screen.state.desk.pending is not none
+    is_asking = screen.state.sorter.pending is not none
     if is_asking { _ = screen.press("y") }
     for jump in jumps {
       (line, selected) = (screen.notice(), screen.state.selected_message)
