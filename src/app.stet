@@ -2,12 +2,18 @@
 import ./explain
 import ./fix { NoFix }
 import ./outline { Direction }
-import ./sorter { Outcome, Sorter, refiled }
+import ./sorter { Outcome, Proposal, Sorter, refiled }
 
 pub type Pane = rules | messages
 
-// What's open on top of the panes.
-pub type Popup = details | report | help
+// What's open on top of the panes. It takes every key, so only one is open at a time.
+pub type Dialog =
+  | question(Proposal)       // whether to make a move, a fix or an undo
+  | folders(selected: Size)  // where to pin the selected message
+  | page(Page)
+
+// Text that fills the screen.
+pub type Page = details | report | help
 
 // What came of the last command. `about` is the message that it speaks of, if it's about just one.
 pub data Notice { text: Text = "", about: Size? = none }
@@ -17,15 +23,27 @@ pub type App {
   pub pane: Pane = :rules,
   pub selected_rule: Size = 0,
   pub readonly selected_message: Size = 0,
-  pub popup: Popup? = none,
-  // The selected row in the list of folders to pin to, while that's open.
-  pub selected_folder: Size? = none,
+  // The page or the list that the user opened. `dialog` adds the question.
+  opened: Dialog? = none,
   pub readonly notice: Notice = Notice {},
 }
   // A line about one message is never shown while another is selected.
   claim if @notice.about is some(index) { index == @selected_message }
 
 pub fn App.new(take sorter: Sorter) -> App { App { sorter } }
+
+// The sorter guards the pins by holding a change back, so the question is open for just as long.
+pub fn App.dialog(self) -> Dialog? {
+  if @sorter.pending is some(proposal) { :question(proposal) } else { @opened }
+}
+
+pub spec fn App.is_choosing_folder(self) -> Bool { @opened is some(:folders(_)) }
+
+pub fn App.show_page(edit self, page: Page) { @opened = :page(page) }
+
+pub fn App.show_folders(edit self, selected: Size) { @opened = :folders(selected) }
+
+pub fn App.close_dialog(edit self) { @opened = none }
 
 pub fn App.select_message(edit self, index: Size) {
   if @notice.about is some(other) and other != index { @notice = Notice {} }
@@ -109,7 +127,7 @@ pub fn App.toggle_pin(edit self) {
 
 pub fn App.pin_to(edit self, folder: Str) {
   @sorter.pin(@selected_message, folder)
-  @selected_folder = none
+  @close_dialog()
   effect = if @sorter.is_misfiled(@selected_message) { ", so it's misfiled" } else { "" }
   @say_of_message("Pinned to {folder}{effect}.")
 }

@@ -1,7 +1,7 @@
 // What the screen shows, and what each key does.
 import extra/term_ui as ui
 import extra/tui { Style }
-import ./app { App, Popup }
+import ./app { App, Page }
 import ./explain { Line, Tone }
 import ./outline { Direction }
 import ./pins
@@ -69,7 +69,7 @@ pub fn show(edit state: App) {
   claim state.sorter.pins == (old state).sorter.pins
     or ui.is_pressed(key: :char('p')) returned true
     or (ui.is_pressed(key: :enter) returned true
-      and ((old state).selected_folder is not none or ui.is_pressed(key: :char('w')) returned true))
+      and ((old state).is_choosing_folder() or ui.is_pressed(key: :char('w')) returned true))
 
   // No key loses, repeats or changes a rule or a sample.
   claim is_reordering(state.sorter.current.value, (old state).sorter.current.value)
@@ -88,13 +88,21 @@ pub fn show(edit state: App) {
   ui.label(state.notice.text, style: Style { bold: true })
   ui.label("K/J move  L/H nest  Tab switch  p pin  r report  ? help  q save and quit", style: muted)
   handle_keys(edit state)
-  if state.sorter.pending is some(proposal) { confirmation(edit state, proposal) }
-  if state.selected_folder is some(row) { folder_list(edit state, row) }
-  if state.popup is some(popup) { show_popup(edit state, popup) }
+  match state.dialog() {
+    some(:question(proposal)) => confirmation(edit state, proposal)
+    some(:folders(selected)) => folder_list(edit state, selected)
+    some(:page(page)) => page_dialog(edit state, page)
+    none => {}
+  }
 }
 
 // These work in either pane, so that one message can be watched while a rule moves.
 fn handle_keys(edit state: App) {
+  claim state.sorter.pins == (old state).sorter.pins or ui.is_pressed(key: :char('p')) returned true
+  claim not state.is_choosing_folder()
+    or (old state).is_choosing_folder()
+    or ui.is_pressed(key: :char('w')) returned true
+
   for key in MoveKey.all {
     if ui.is_pressed(:char(key.letter)) or ui.is_pressed(key.arrow, mods: :shift) {
       state.move_rule(key.direction)
@@ -113,11 +121,11 @@ fn handle_keys(edit state: App) {
   }
 
   if ui.is_pressed(:char('p')) { state.toggle_pin() }
-  if ui.is_pressed(:char('w')) { state.selected_folder = 0 }
+  if ui.is_pressed(:char('w')) { state.show_folders(selected: 0) }
   if ui.is_pressed(:char('f')) { state.offer_fix() }
-  if ui.is_pressed(:enter) { state.popup = :details }
-  if ui.is_pressed(:char('r')) { state.popup = :report }
-  if ui.is_pressed(:char('?')) { state.popup = :help }
+  if ui.is_pressed(:enter) { state.show_page(:details) }
+  if ui.is_pressed(:char('r')) { state.show_page(:report) }
+  if ui.is_pressed(:char('?')) { state.show_page(:help) }
   if ui.is_pressed(:char('q')) { ui.quit() }
 }
 
@@ -180,10 +188,10 @@ fn folder_list(edit state: App, selected: Size) {
       height: :at_most(12),
       at => ui.text(folders[at]),
     )
-    state.selected_folder = row
+    state.show_folders(selected: row)
     ui.label("Enter pin it there  Esc cancel", style: muted)
     if ui.is_pressed(:enter) { state.pin_to(folders[row]) }
-    if ui.is_pressed(:escape) { state.selected_folder = none }
+    if ui.is_pressed(:escape) { state.close_dialog() }
   })
 }
 
@@ -206,18 +214,18 @@ fn details_pane(state: App) {
 
 fn show_line(line: Line) { ui.text(line.text, style: style_of(line.tone)) }
 
-fn show_popup(edit state: App, popup: Popup) {
-  (title, lines) = match popup {
+fn page_dialog(edit state: App, page: Page) {
+  (title, lines) = match page {
     :details => ("Details", details(state))
     :report => ("Report", explain.about_all(state.sorter.current.value, state.sorter.pins.value))
     :help => ("Keys", help.map(text => Line { text }))
   }
 
-  ui.dialog(popup.name, title, width: :percent(100), height: :percent(100), () => {
+  ui.dialog(page.name, title, width: :percent(100), height: :percent(100), () => {
     ui.scroll_list("lines", lines.size, row => show_line(lines[row]))
     ui.label("↑/↓ scroll  Esc close", style: muted)
     if ui.is_pressed(:escape) or ui.is_pressed(:enter) or ui.is_pressed(:char('q')) {
-      state.popup = none
+      state.close_dialog()
     }
   })
 }

@@ -138,7 +138,7 @@ test "w pins the selected message to the chosen folder, from either list, in pla
   var shown = screen.press("{down}\r")
   expect shown.contains("Messages (3), 1 misfiled") and not shown.contains("Where")
   expect screen.message_rows().map(row => row.starts_with("✗")) == [false, false, true]
-  expect screen.state.sorter.pinned_to(2) == "Bills" and screen.state.popup is none
+  expect screen.state.sorter.pinned_to(2) == "Bills" and screen.state.dialog() is none
 
   shown = screen.press("w\r")
   expect shown.contains("● Last invoice") and not shown.contains("misfiled")
