@@ -1,17 +1,12 @@
 #!/usr/bin/env python3
 # Loads a Maildir of 50,001 messages while a mail program moves its only invoice from new to cur.
 import os, threading
+from inputs import letter, write_maildir, write_rules
 from on_terminal import running
 
-with open("rules", "w") as file:
-    file.write("Bills: if subject contains invoice then file Bills\n")
-os.makedirs("maildir/cur")
-os.makedirs("maildir/new")
-for n in range(1, 50_001):
-    with open(f"maildir/cur/{n}:2,S", "w") as file:
-        file.write(f"Subject: Hello {n}\n")
-with open("maildir/new/bill", "w") as file:
-    file.write("Subject: Invoice\n")
+write_rules(["Bills: if subject contains invoice then file Bills"])
+letters = {f"cur/{n}:2,S": letter(f"Hello {n}") for n in range(1, 50_001)}
+write_maildir({**letters, "new/bill": letter("Invoice")})
 
 
 def load():

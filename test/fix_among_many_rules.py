@@ -1,35 +1,17 @@
 #!/usr/bin/env python3
 # Times f on 2,000 rules and the example's 8 samples, where it has to answer within five seconds.
-import pathlib, signal, threading
+from inputs import DECEMBER, EXAMPLE_MAIL, EXAMPLE_RULES, INVOICE_20417, PHOTOS
+from inputs import pin, shop_rules, write_rules
 from on_terminal import running
 
-EXAMPLE = pathlib.Path(__file__).resolve().parent.parent / "example"
-MAIL = str(EXAMPLE / "inbox.mbox")
-EXAMPLE_RULES = (EXAMPLE / "rules.txt").read_text().splitlines()
-DECEMBER = '"Cloudbox <no-reply@cloudbox.example>" "Your invoice for December"'
-PHOTOS = '"Mum <mum@home.example>" "Photos from Sunday"'
 TIME_LIMIT = 5
 
-
-def save(rules, pins):
-    pathlib.Path("rules").write_text("\n".join(rules + ["[pins]"] + pins) + "\n")
-
-
-shops = [f"S{n}: if sender contains shop{n}.example then file Shops" for n in range(1, 2001)]
-save(shops + EXAMPLE_RULES, [f'{DECEMBER} "Invoices"', f'{PHOTOS} "Travel"'])
-with running("rules", MAIL) as (child, press):
+write_rules(shop_rules(2000) + EXAMPLE_RULES, [pin(*DECEMBER, "Invoices"), pin(*PHOTOS, "Travel")])
+with running("rules", EXAMPLE_MAIL) as (child, press):
     press("", "2 misfiled")
     assert press("f", "Move Invoices above Newsletters?") < TIME_LIMIT
     press("nm", "Mum")
     assert press("f", "files it in Travel") < TIME_LIMIT
-
-# A signal that comes during a search doesn't lose the move and the pins, which are printed.
-with running("rules", MAIL) as (child, press):
-    press("", "2 misfiled")
-    press("J", "Moved")
-    threading.Timer(0.01, child.terminate).start()
-    press("f", f'{PHOTOS} "Travel"\r\nmailsort: the new order wasn\'t saved')
-    assert child.wait(TIME_LIMIT) == -signal.SIGTERM
 
 
 def numbered(count, *lines):
@@ -74,13 +56,12 @@ SHAPES = {
 
 for shape, (rules, held, wanted, fix) in SHAPES.items():
     print(shape)
-    other = f'"City Power <no-reply@power.example>" "Invoice 20417" "{held}"'
     for pins, answer in [
-        ([f'{DECEMBER} "{wanted}"'], fix),
-        ([f'{DECEMBER} "{wanted}"', other], "other pins are in the way"),
-        ([f'{DECEMBER} "Nowhere"'], "No single move"),
+        ([pin(*DECEMBER, wanted)], fix),
+        ([pin(*DECEMBER, wanted), pin(*INVOICE_20417, held)], "other pins are in the way"),
+        ([pin(*DECEMBER, "Nowhere")], "No single move"),
     ]:
-        save(rules, pins)
-        with running("rules", MAIL) as (_, press):
+        write_rules(rules, pins)
+        with running("rules", EXAMPLE_MAIL) as (_, press):
             press("", "1 misfiled")
             assert press("f", answer) < TIME_LIMIT

@@ -1,8 +1,9 @@
 #!/usr/bin/env python3
-# Times f at the two sizes that have a time limit. Most of the rules are a chain of labels, so that
-# nearly every move of one takes the message to its pin's folder, and has to be tried on the rest.
+# Times f on 2,000 and on 20,000 samples. Most of the rules are a chain of labels, so that nearly
+# every move of one takes the message to its pin's folder, and has to be tried on the rest.
 # Varied samples are of too many kinds to follow one by one, so they time the batch.
 import random
+from inputs import letter, pin, write_mbox, write_rules
 from on_terminal import running
 
 
@@ -19,13 +20,11 @@ def check(rule_count, message_count, time_limit, is_all_pinned, is_varied):
     for n in range(message_count - 1):
         topics = [chance.randrange(rule_count - links - 1) for _ in range(3 if is_varied else 1)]
         subjects.append(f"Invoice {n} " + "".join(f"<{topic}>" for topic in topics))
-    pins = ['"" "Invoice" "Inbox"']
+    pins = [pin("", "Invoice", "Inbox")]
     if is_all_pinned:
-        pins += [f'"" "{subject}" "News"' for subject in subjects[1:]]
-    with open("rules", "w") as file:
-        file.write("\n".join(rules + ["[pins]"] + pins) + "\n")
-    with open("mail", "w") as file:
-        file.writelines(f"From x\nSubject: {subject}\n\n" for subject in subjects)
+        pins += [pin("", subject, "News") for subject in subjects[1:]]
+    write_rules(rules, pins)
+    write_mbox(letter(subject) for subject in subjects)
 
     answer = "other pins are in the way" if is_all_pinned else "Move Link 1 above Link 0?"
     with running("rules", "mail") as (_, press):
