@@ -26,70 +26,62 @@
 ## Other rules
 - Names of rules have to differ, whatever their case, and can't hold a colon.
 - A rule has at most one `file`, and `stop` comes last. A stop ends all processing, even if nested.
-- Filing doesn't stop anything. The first rule to file a message keeps it, and later rules may still
-  label it.
 - A rule that matches a message that's already filed fires only if it also labels or stops. One that
   only files has been intercepted, and may be reported as unused.
 - A rule with actions can have rules nested under it. Its own actions come first.
 - A shared test with no actions fires whenever a message reaches it and passes.
-- Accents count in tests. Labels are shown in lower case, and folder names are compared exactly.
-- A header runs to the first empty line, or the end of its message. In it, an unindented line that
-  begins with one word, any spaces and a colon starts a field. Any other line continues the field
-  above, after one space. Of two fields with one name, the first counts.
+- Accents count in tests. Labels are shown in lower case.
+- In a header, an unindented line that begins with one word, any spaces and a colon starts a field.
+  Any other line continues the field above, after one space. Of two fields with one name, the first
+  counts. A header with no empty line after it runs to the end of its message.
 - Text that doesn't begin with a field isn't a header, except below a dated `From ` line. There the
   lines above the first field are passed over.
-- A tab, a no-break space or any other kind counts as a space, in rules and in what they test.
+- A tab, a no-break space or any other kind counts as a space, between a rule's words and in what
+  it tests.
 - In quotes, `\"` is a quote and `\\` is a backslash.
-- A test's text, a label or a folder that begins with one of `'` `‘` `’` `“` `”` `„` is an error,
-  unless it's in straight double quotes. Anywhere else, even in names and comments, those are
-  ordinary letters.
 - A rule is still a thief if it files the message in the folder that its victim would have.
-- To find whom a stop intercepted, the message is run on as if no rule stopped it. So a stop is
-  blamed for a rule that only lacked a label from another stopped rule. Only the first stop is
-  blamed.
+- A stop is blamed for a rule that only lacked a label from another stopped rule. Only the first
+  stop is blamed.
 - A rule that misses a message only because a label is added after its test is told so, with the
-  name of the first rule that adds it. Stops are ignored here too, so one may still be in the way.
+  name of the first rule that adds it. Stops are ignored here, so one may still be in the way.
   The late label is named first, and that stop only once the label has been moved up.
 - Up and down never leave a shared test. A rule that's nested goes last under its new test, and one
   that's taken out goes just after its old one.
-- A pin names a folder, and covers every sample with the same sender and subject, ignoring case and
-  kind of space. `p` on any of them removes it, even if they're misfiled.
+- `p` on any sample that a pin covers removes that pin, even if the sample is misfiled.
 - `w` lists Inbox and then every other folder that a rule files in, once each, alphabetically,
   whatever their case and accents.
-- A move that changes a pinned message's folder needs `y` even if that's towards its pin's folder.
-- A fix takes one rule up or down any number of places, and only the final order counts. It may take
-  a sample that's already misfiled to another wrong folder.
-- The fix that's offered refiles the fewest samples. Ties go to the fewest places, then to upward,
-  then to the rule that's higher now. A place is one press of `K` or `J`.
+- A move or an undo that changes a pinned message's folder needs `y` even if that's towards its
+  pin's folder. After `n` to an undo, that move is still the next to be undone.
+- Only a fix's final order counts. It may take a sample that's already misfiled to another wrong
+  folder.
+- Of fixes that refile equally few samples, the one that goes the fewest places is offered, then one
+  that goes upward, then the one whose rule is higher now. A place is one press of `K` or `J`.
 - After a fix or an undo, as after any move, its rule is selected and the focus stays in the list
   that had it.
-- `u` undoes this run's moves, newest first, even those that cancel out, as `J` and then `K` do. A
-  fix is one move. An undo isn't one, and nor is a move that was declined or had nowhere to go.
-- An undo asks before it changes a pinned message's folder, even back to its pin's. After `n`, that
-  move is still the next to be undone.
+- `u` undoes even moves that cancel out, as `J` and then `K` do. An undo isn't a move, and nor is
+  one that was declined or had nowhere to go.
 - The `←` marks and `n` show what the last move or undo refiled. A `u` that's declined, or has
   nothing to undo, leaves them as they were.
-- What `p`, `w` or `f` says of a message goes when another is selected, and doesn't come back. Any
-  other line, such as one about a move or an undo, stays until a command replaces it.
+- The lines about one message are what `p`, `w` and `f` say of it, and they don't come back once
+  another has been selected. Any other line, such as one about a move or an undo, stays until a
+  command replaces it.
 - The report begins with the misfiled samples, and ends with the pins that cover no sample. Either
   part is left out if it's empty.
-- Pins end the rules file, oldest first, below a line `[pins]`, which is left out if there are none.
-  Each kind of space in a pin's sender or subject is written as a plain one.
+- Pins are saved oldest first, and the line `[pins]` is left out if there are none. Each kind of
+  space in a pin's sender or subject is written as a plain one.
 - A pin that replaces another is the newest. But age alone is no reason to save: if every pin ends
   up as it was loaded, and so does the order, `q` saves nothing.
 - Blank lines below `[pins]` are ignored, and aren't saved. Any other line that isn't a pin is an
   error, even a comment, and so is a blank folder or a second pin for one sender and subject.
-- Saving keeps each rule's wording, and the comments and blank lines above it move with it. Comments
-  at the top that a blank line sets apart stay there. Indentation and line endings are made uniform.
-  A file gains a byte order mark only if the name that ends up at its top begins with one.
-- A comment that's deeper than the next rule, or is indented and has no rule after it, belongs to
-  the nearest rule above that's indented less, if there is one. It's saved last under that rule, one
-  level in, with any blank lines just above it. As for rules, a line is deeper than another only if
-  its indentation begins with the other's, so a tab isn't deeper than spaces.
-- Only `q` saves, and not if the order and the pins end up the same, or something else changed the
-  file meanwhile. If a change isn't saved, whether after a failure, Ctrl-C or a signal, the rules
-  and the pins are printed instead. A control character that isn't a space is printed as `�`, so
-  that a pinned subject can't command the terminal. It's saved as it is.
+- Blank lines above a rule move with it, as comments do. Comments at the top that a blank line sets
+  apart stay there. Saving makes indentation and line endings uniform. A file gains a byte order
+  mark only if the name that ends up at its top begins with one.
+- A comment that's last under a rule is saved one level in, with any blank lines just above it. For
+  comments as for rules, a line is deeper than another only if its indentation begins with the
+  other's, so a tab isn't deeper than spaces.
+- If a change isn't saved, whether after a failure, Ctrl-C or a signal, the rules and the pins are
+  printed instead. A control character that isn't a space is printed as `�`, so that a pinned
+  subject can't command the terminal. It's saved as it is.
 - In a folder of messages, hidden files and subfolders are passed over. Any other file that isn't
   mail is an error. A link there is an error if it leads to a folder, or out of the one that it's
   in.
@@ -105,7 +97,5 @@
 - In an mbox, a message starts at each line like `From SENDER Mon Jan  4 09:00:00 2027`. Any other
   `From ` line starts one only after a blank line, and if a header with From, To or Subject follows.
   `From`, any spaces and a colon begin a field, and never separate messages.
-- A message that's quoted in an mbox with its `From ` line unescaped is a sample, if that line
-  starts one as above. Content-Length is ignored.
 - The exit code is 0 after `q`, 1 for bad input or a failed save, 2 for a wrong command line, and
   130 after Ctrl-C.

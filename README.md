@@ -1,25 +1,30 @@
 # mailsort
 
-A full-screen terminal program for finding out why mail lands in the wrong folder. It shows an
-outline of filing rules, replays your sample messages after every move, and says which rules steal
-messages from which. It never changes the mail.
+mailsort helps you find out why mail lands in the wrong folder. You give it a list of filing rules
+and some sample messages, and it shows in your terminal where each message goes, and which rules
+steal messages from which. You reorder the rules, watch the samples take their new routes, and save
+the order that works. It never changes the mail.
+
+## Try it
+Run these from the top of the project. They work on a copy of the rules, since saving changes them.
 
     stet build
     cp example/rules.txt tmp/rules.txt
     tmp/main tmp/rules.txt example/inbox.mbox
 
-In that example, invoices land in Newsletters. Select Invoices to see why, press `K` twice to move
-it above the thief, and press `q` to save the order in the rules file. Or select an invoice, press
-`w` to say that it belongs in Invoices, and press `f` to have the move found for you.
+In this example, two invoices land in Newsletters.
 
-After the rules, name any number of mbox files, files of one message, folders of those, or Maildirs.
-A Maildir is a folder with a subfolder named `cur`, and only its `cur` and `new` are read, with
-each file as one message. No other subfolders are read, so name each one that you want.
+1. Press ↓ seven times to select the rule Invoices. Its details say that Newsletters intercepts its
+   messages.
+2. Press `K` twice to move it above Newsletters. The screen says "Moved Invoices. 2 messages changed
+   folder."
+3. Press `q` to save that order in tmp/rules.txt and quit.
 
-A Maildir may be in use. If mail in it is moved, renamed, delivered or deleted during the load, it's
-read again. After five such readings the load fails, saying that it changed while it was read. Any
-other folder is listed with the same care, and a file that's renamed after that is an error.
+The program can also find the move for you. Start again with a fresh copy, and the first invoice is
+already selected. Press `w`, ↓ and Enter to say that it belongs in Invoices. Then press `f`, which
+asks "Move Invoices above Newsletters?", and answer with `y`.
 
+## Keys
 | Key | What it does |
 |-|-|
 | ↑ ↓, Tab | Select a rule or a message, and switch between the two lists |
@@ -35,6 +40,15 @@ other folder is listed with the same care, and a file that's renamed after that 
 | `r` | Report every misfiled message, unused rule and theft, and any pin that covers no sample |
 | `?` | List the keys |
 | `q` | Save the order and the pins, and quit. Ctrl-C quits without saving |
+
+## Mail
+After the rules, name any number of mbox files, files of one message, folders of those, or Maildirs.
+A Maildir is a folder with a subfolder named `cur`, and only its `cur` and `new` are read, with
+each file as one message. No other subfolders are read, so name each one that you want.
+
+A Maildir may be in use. If mail in it is moved, renamed, delivered or deleted during the load, it's
+read again. After five such readings the load fails, saying that it changed while it was read. Any
+other folder is listed with the same care, and a file that's renamed after that is an error.
 
 ## Rules
 Write one on each line, as `NAME: if TEST and TEST then ACTION, ACTION`. Either the tests or the
@@ -76,27 +90,52 @@ Pins are saved at the end of the rules file, each as its sender, subject and fol
     "Cloudbox <no-reply@cloudbox.example>" "Your invoice for December" "Invoices"
 
 ## Limits
+A rule that's called unused may still be needed, or may look right:
+- A rule is unused if an earlier one files all its mail, even while a rule that's nested under it
+  fires, and so depends on its test.
+- Tests are literal about doubled spaces, invisible characters and kinds of apostrophe, so
+  `January's` misses "January’s". `indirim` misses the Turkish "İndirim" too.
+- `sender is` takes only an address, so `sender is "Dana <d@x.example>"` misses Dana's mail. It can
+  also miss a malformed sender, such as `I <3 Shoes <a@x.example>`.
+- A late label is explained only one step deep. If a rule waits for a label from a rule whose own
+  label comes late, it's only told that no sample passes its tests.
+- A Maildir's own folders, such as `.Bills`, are passed over with no warning, so a rule whose mail
+  has all been filed there is unused.
+
+Some mail is misread or refused:
+- A raw subject in an old charset, such as Windows-1251 or ISO-2022-JP, is garbled, even if
+  Content-Type names that charset.
+- Damaged separators in an mbox lose messages with no warning. One that has lost its first `From `
+  line is read as one message, and so is one with neither blank lines nor the usual dates between
+  its messages. Joining two that each begin with a byte order mark loses the second's first message.
+- An unescaped `From ` line in an mbox's body can add a sample, since Content-Length is ignored. That
+  happens with a whole quoted message, and with prose that looks like a sender and a date.
+- One file with no From or Subject, such as a draft, makes its whole Maildir or folder an error.
 - A header runs to the first blank line, so a body with no blank line before it is read as header.
   Its text may then join the sender or the subject.
-- A whole message that's quoted in a body counts as a sample if an mbox leaves its `From ` line
-  unescaped, as those that rely on Content-Length do.
 - A CR alone ends a line of mail only in a file whose first line ends that way. In any other file,
   lines end only in LF or CR LF, so messages with CR alone that were joined onto it are misread.
 - One file with two unrelated names in a Maildir counts as two messages. So a message is counted
   twice if a mail program moves it by linking it to such a name, and stalls for a whole reading
   before it removes the old one.
-- Only `q` saves. If the terminal is closed first, the changes are lost.
-- Keys and signals still wait while `f` searches. On 2,000 rules and 8 samples that's under a second
-  for a rule for each shop, and about one for a chain of 2,000 labels. It can take far longer with
-  many more samples as well, or if one message gets the same label from hundreds of rules, and
-  hundreds above those would add another label for it. If a search outlasts a signal by five
-  seconds, the program ends without printing the unsaved order and pins.
-- There's no redo, and `u` doesn't undo pinning, unpinning or an earlier run's moves.
 
-## What's proved
-These hold for any rules and samples, once they've been read. None of them rules out a panic.
-What the screen shows is only tested. So is which key does what, and to which rule or message,
-except where a key is named below.
+Pins, fixes and saving have limits too:
+- A fix never nests or unnests a rule, so `f` can find no move where one `H` or `L` would do.
+- Keys and signals wait while `f` searches. On 2,000 rules and 8 samples that's under a second for a
+  rule for each shop, and about one for a chain of 2,000 labels. It can take far longer with many
+  more samples as well, or if one message gets the same label from hundreds of rules, and hundreds
+  above those would add another label for it. If a search outlasts a signal by five seconds, the
+  program ends without printing the unsaved order and pins.
+- A pin on mail from `Mum <mum@home.example>` doesn't cover `"Mum" <mum@home.example>`.
+- Folder names are compared exactly, so one with a no-break space is another folder than the one
+  that looks the same. On a narrow screen, the list of messages cuts a long name short, along with
+  the `←` that shows where the message was.
+- There's no redo, and `u` doesn't undo pinning, unpinning or an earlier run's moves.
+- Only `q` saves. If the terminal is closed first, the changes are lost.
+- Saving follows a symbolic link to the rules, but a second hard link keeps the old order.
+
+## What's proved and what's only tested
+**These are proved** for any rules and samples, once they've been read. No proof rules out a panic.
 
 Routes and reports:
 - A rule matches exactly when its own tests and those it's nested under pass, seeing only the labels
@@ -107,8 +146,8 @@ Routes and reports:
 - The rules that are blamed for stealing from a rule are exactly those that did, each with exactly
   the samples that it took.
 - A label is found to come too late for a rule exactly when it's first added after the rule, or one
-  that it's nested under, has tested it, and only late labels keep the rule from matching. Stops are
-  ignored here. The count of such samples is right.
+  that it's nested under, has tested it, and only late labels would keep the rule from matching if
+  no rule stopped the message. The count of such samples is right.
 - All of these are worked out for the current order, and are never left over from an earlier one.
 
 Moves and undo:
@@ -120,52 +159,41 @@ Moves and undo:
   else counts as something to undo.
 - Every move and fix can be undone, back to the order that was loaded.
 
-Pins:
-- No key but `y` changes a pinned message's folder. That you're shown the question first is only
-  tested.
+Pins and fixes:
+- No key but `y` changes a pinned message's folder.
 - A one-step move or an undo waits for `y` only if it would change a pinned message's folder.
 - No key changes a pin but `p`, or Enter once `w` has opened its list. Pinning or unpinning a
   message leaves every other pin as it was.
-- A line that's marked as being about one message is never kept while another is selected. That the
-  lines from `p`, `w` and `f` are so marked, and those about moves aren't, is only tested.
+- A line that's marked as being about one message is never kept while another is selected.
+- The search for a fix knows exactly which moves would take the message to its pin's folder.
 
 Saving:
 - The program writes a file only after you quit, and only if a check just before finds it as it was
-  read.
+  read. The limits in package.stet let it change only the rules file.
 - Quitting writes the file if the order or the pins have changed, or else fails. It writes nothing
   if neither has.
-- That the saved text holds the order and the pins that you see, and that a failure is reported, are
-  only tested.
 
-## What's checked as it runs
-The limits in package.stet let it change only the rules file, so it can't change the mail.
+**Two rules are checked on every search for a fix.** A fix that's found files the message in its
+pin's folder and misfiles no other, and a fix is found whenever there is one. The search tests its
+own answer, and both rules are proved to hold when those tests pass. If one failed, the screen would
+report a panic, and nothing would change.
 
-The search for a fix is proved to know which moves would take the message to its pin's folder.
-Counting what else they'd refile is only tested, so it checks its answer on every call. If a check
-failed, the screen would report a panic, and nothing would change. It's proved that when the checks
-pass:
-- A fix that's found files the message in its pin's folder, and misfiles no other.
-- A fix is found whenever there is one, however far up or down its rule has to go.
+**Everything else is only tested:**
+- Reading rules, pins and mail is tested on generated files, with all kinds of wording, quotes,
+  separators, headers and line endings. Folders and Maildirs are tested in generated layouts, and
+  while mail is being moved, delivered and deleted. Ignoring case and kinds of space is only tested.
+- What the screen shows is only tested, and so is which key does what, and to which rule or message,
+  beyond the keys named above. That includes showing you the question before `y` counts, and which
+  lines are marked as being about one message. Both lists, the report and the question are compared
+  with a slow model, on generated rules, moves, undos and pins.
+- Counting what a fix refiles, choosing the best one and saying why there's none are compared with
+  that model trying every move. So is that a fix moves just the rule that it names, and keeps the
+  nesting. That `f` offers the fix that was found is tested on examples.
+- That the saved text holds the order, the comments and the pins that you see is tested by saving
+  generated files and reading them again. Saving is also tried under crashes and disk faults, and
+  tests check that a failure is reported.
+- Speed is tested on the built program. It moves rules among 300 with 40,000 samples, and loads a
+  Maildir of 50,001 while a message moves. `f` has to take under a second on 60 rules and 2,000
+  samples, under ten on 200 and 20,000, and under five on seven shapes of 2,000 rules with 8 samples.
 
-That `f` offers the fix that was found, and that a fix moves just the rule that it names and keeps
-the nesting, are only tested.
-
-## What's only tested
-Besides what's named above, reading rules and mail is only tested, and so is ignoring case and kinds
-of space.
-
-- Routes, thefts, late labels, the report, both lists and the confirmation are compared with a slow
-  model, on generated rules, moves, undos and pins.
-- Which fix is the best, and why there's none, are compared with that model trying every move.
-- Pins with generated senders, subjects and folders are saved and read again.
-- Files with generated wordings, comments, indentation and line endings are read, reordered, written
-  and read again, and each comment has to stay under or above its rule. Saving is also tried under
-  crashes and disk faults.
-- Rules with single and curly quotes in generated places are read or refused.
-- Mailboxes with generated separators, bodies, line endings, and wrapped or untidy headers are read.
-- Maildirs and other folders with generated layouts are read, and so is a Maildir in which mail is
-  being moved, delivered and deleted. The built program loads one of 50,001 while a message moves.
-- The built program is run on 300 rules and 40,000 messages, half of them in a Maildir. `f` is timed
-  in it, to be under a second on 60 rules and 2,000 samples, and under ten on 200 and 20,000. It's
-  also timed to be under five on 2,000 rules and 8 samples, for seven shapes of list, with a fix and
-  without.
+`stet prove --thorough` runs the proofs, and `stet test --thorough --scripts` runs the tests.
