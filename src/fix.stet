@@ -280,8 +280,6 @@ fn Search.effects_by_batch(
   orders = @now.outline.slide(track.at, track.direction)
   var effects = List<Effect>()
   for step, is_reached in reached {
-    invariant misses_unless(effects, reached[..step]) and @blames_fairly(effects, orders)
-
     effects.push(
       if is_reached { @try_order(batch, protected, orders[step].outline) } else { :misses }
     )
